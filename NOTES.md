@@ -1,0 +1,16 @@
+# Notes
+
+## Open questions
+- **Can the recall day be a weekend or a holiday?** We say no. A recall that's sent on such a day starts its notice on the next business day. So if Friday just makes it, Saturday doesn't, and the deadline is Friday. Counting from the Saturday itself would make it Sunday, which loses the vote if the borrower only takes the recall on Monday.
+- **Where does the settlement period come from?** SPEC.md doesn't list it among the arguments, so it's a column of the loan file, and can differ from loan to loan.
+- **Who says what today is?** The caller, as one more argument, since the date depends on the market's time zone. The library knows no cut-off time within the day.
+- **Should a calendar say which dates it covers?** Today it doesn't, and any weekday that it leaves out is a business day. So last year's calendar can give a deadline that's too late.
+- **Do the loan files hold only the security that's being voted?** We assume so. The record date is applied to every loan in them, whatever its security.
+
+## Rules that must always hold
+1. If I recall on the day that I'm given, my shares are back by the record date.
+2. If I waited one more day, they wouldn't be.
+3. A weekend or a holiday never counts as a business day, and is never my recall day.
+4. I'm never given a date in the past. A loan is too late exactly when no recall from today on would settle in time.
+5. Every loan gets an answer, and the urgent list has exactly those that are due today or too late.
+6. Nothing is guessed or skipped. If a file or a row can't be read, or a borrower has no notice period, I get an error that says where, and no report.
