@@ -1,0 +1,55 @@
+// Knows which days are business days, and which of them are left before a record date.
+
+must only panic explicitly
+
+import time { Date, DayNumber }
+
+pub type Calendar { holidays: Set<Int> }
+
+// The holidays may come in any order, repeat, or fall on weekends.
+pub fn Calendar.new(holidays: [Date]) -> Calendar {
+  claim every day: Int {
+    result.is_holiday(day) == any holiday in holidays { time.epoch_day(holiday) == day }
+  }
+
+  var days = Set<Int>()
+  for holiday in holidays { days.add(holiday.day_number()) }
+  Calendar { holidays: days }
+}
+
+// The spec functions take a day as its distance from 1970-01-01, which was a Thursday.
+pub spec fn is_weekend(day: Int) -> Bool { day.floor_mod(7) is 2 | 3 }
+
+pub spec fn Calendar.is_holiday(self, day: Int) -> Bool { @holidays.has(day) }
+
+pub spec fn Calendar.is_business_day(self, day: Int) -> Bool {
+  not is_weekend(day) and not @is_holiday(day)
+}
+
+// Whether a recall that's sent on `day`, and takes `lead` business days, lands on or before
+// `record_day`. If `day` isn't a business day, the count starts from the next one that is.
+pub spec fn Calendar.settles_in_time(self, day: Int, lead: Int, record_day: Int) -> Bool {
+  decreases max(record_day + 1 - day, 0)
+
+  if day > record_day { return false }
+  if not @is_business_day(day) { return @settles_in_time(day + 1, lead, record_day) }
+  lead == 0 or @settles_in_time(day + 1, lead - 1, record_day)
+}
+
+// Returns the business days from `record_day` back to `today`, latest first. So item n is the last
+// day to send a recall that takes n business days, and if there's no item n, that day has passed.
+pub fn Calendar.countdown(self, today: DayNumber, record_day: DayNumber) -> List<DayNumber> {
+  claim every day in result { today <= day <= record_day and @is_business_day(day) }
+  claim every day: Int, lead: Int {
+    if day >= today and lead >= 0 {
+      @settles_in_time(day, lead, record_day) == (lead < result.size and day <= result[lead])
+    }
+  }
+
+  var days = List<DayNumber>()
+  for day in reverse today..record_day + 1 {
+    if Date.from_day_number(day).weekday() <= 5 and not @holidays.has(day) { days.push(day) }
+  }
+
+  days
+}
