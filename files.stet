@@ -6,6 +6,7 @@ import csv
 import io
 import system
 import time { Date }
+import ./schedule { Loan }
 
 // A file couldn't be read as UTF-8 text. The reason is a word such as "missing" or "denied".
 pub data Unreadable { file: Text, reason: Text }
@@ -27,6 +28,8 @@ HolidayRow is csv.Csv
 pub fn read_holidays(file: Str) -> List<Date> fails Unreadable | Malformed {
   read_rows<HolidayRow>(file).map(row => row.date)
 }
+
+pub fn read_loans(file: Str) -> List<Loan> fails Unreadable | Malformed { read_rows<Loan>(file) }
 
 fn read_rows<Row: csv.Csv + Owned>(file: Str) -> List<Row> fails Unreadable | Malformed {
   text = io.read_text(system.any_path(file)) catch e {

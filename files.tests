@@ -46,3 +46,69 @@ test "a file that's missing or isn't text is unreadable" {
   expect read_holidays("gone.csv") fails Unreadable { file: "gone.csv", reason: "missing" }
   expect holidays_in([0xff]) fails Unreadable { file: "holidays.csv", reason: "not_utf8" }
 }
+
+const loan_header = "loan_id,borrower,security,shares,settlement_days"
+
+fn loans_in(contents: [u8]) -> List<Loan> {
+  Fs.files["loans.csv"] = contents
+  read_loans("loans.csv")
+}
+
+fn loan_error(contents: [u8]) -> Text {
+  _ = loans_in(contents) catch e { return "{e}" }
+  "accepted"
+}
+
+test "a loan's columns are found by name, and others are ignored" {
+  text = "Shares,fee,settlement_days,borrower,security,loan_id\n500,0.2,1,\"Ash, Inc.\",ACME, 007\n"
+  expect loans_in(text) == [
+    Loan { id: "007", borrower: "Ash, Inc.", security: "ACME", shares: 500, settlement_days: 1 },
+  ]
+}
+
+test "a loan file needs every column, even if it has no loans" {
+  expect loans_in(loan_header).is_empty()
+  expect loan_error("\nloan_id,borrower,security,shares\n")
+    == "loans.csv, line 2: the header has no column settlement_days"
+}
+
+test "a loan with a blank name is refused" {
+  expect loan_error("{loan_header}\n ,Ash,ACME,5,1\n")
+    == "loans.csv, line 2: loan_id: can't be blank"
+  expect loan_error("{loan_header}\nL1,,ACME,5,1\n")
+    == "loans.csv, line 2: borrower: can't be blank"
+}
+
+test "a number that isn't a count is refused" {
+  bad = each("", "-1", "1.5", "T+1", "99999999999999999999")
+  expect loan_error("{loan_header}\nL1,Ash,ACME,5,1\nL2,Ash,ACME,5,{bad}\n")
+    .starts_with("loans.csv, line 3: settlement_days: ")
+  expect loan_error("{loan_header}\nL1,Ash,ACME,{bad},1\n")
+    .starts_with("loans.csv, line 2: shares: ")
+}
+
+test "loans that are written out are read back" (rows: List<(Text, Size, Size)>) {
+  // The brackets keep a name from being blank or having spaces around it.
+  loans = rows.map(((name, shares, settlement_days)) => {
+    Loan { id: "[{name}]", borrower: "({name})", security: "<{name}>", shares, settlement_days }
+  })
+
+  var out = csv.Writer.for_programs(',')
+  out.write_row(loan_header.split(',').map(name => "{name}"))
+  for loan in loans {
+    out.write_row([
+      loan.id,
+      loan.borrower,
+      loan.security,
+      "{loan.shares}",
+      "{loan.settlement_days}",
+    ])
+  }
+
+  expect loans_in(out.take_text()) == loans
+}
+
+test "any bytes are read or refused, without a panic" (bytes: List<u8>) {
+  _ = loan_error(concat([each("", "{loan_header}\n"), bytes]))
+  _ = holiday_error(concat(["date\n", bytes]))
+}

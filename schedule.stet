@@ -2,19 +2,24 @@
 
 must only panic explicitly
 
+import csv
 import time { Date }
 import ./calendar { Calendar }
 import ./deadline { Deadline }
 
-// Shares that are out on loan.
+pub type Name = Text where not it.is_empty(), "can't be blank"
+
+// Shares that are out on loan, as one row of a loan file gives them.
 pub data Loan {
-  id: Text,
-  borrower: Text,
+  id: Name,
+  borrower: Name,
   security: Text,
   shares: Size,
   // The business days that a return takes to settle, once the borrower's notice has run out.
   settlement_days: Size,
 }
+
+pub Loan is csv.Csv { id as "loan_id" }
 
 // A loan, and when it has to be recalled.
 pub data Recall { loan: Loan, deadline: Deadline }
