@@ -1,1 +1,36 @@
 // Finds the latest day to recall lent shares, so that they're back by a proxy vote's record date.
+
+must only panic explicitly
+
+import time { Date }
+import ./calendar { Calendar }
+import ./input { Malformed, Unreadable }
+import ./schedule { Loan, NoNoticePeriod, Report }
+
+// Reads the loan files and the holiday calendar, and finds the latest day to recall each loan so
+// that its shares settle by `record_date`.
+//
+// `notice_days` has each borrower's notice period in business days, and `today` is the date in the
+// market where the shares settle. The first problem that's found fails the whole call, since a
+// report that left a loan out would look complete.
+export fn plan_recalls(
+  loan_files: [Text],
+  holiday_file: Str,
+  record_date: Date,
+  notice_days: Map<Text, Size>,
+  today: Date,
+) waits -> Report fails Unreadable | Malformed | NoNoticePeriod {
+  claim never uses files except [files.read]
+  claim if succeeds {
+    any input.read_holidays(file) returned holidays {
+      file == holiday_file and every recall in result.recalls {
+        schedule.is_right(recall, Calendar(holidays), record_date, notice_days, today)
+      }
+    }
+  }
+
+  calendar = Calendar(input.read_holidays(holiday_file))
+  var loans = List<Loan>()
+  for file in loan_files { loans.append(input.read_loans(file)) }
+  schedule.plan(loans, calendar, record_date, notice_days, today)
+}

@@ -70,7 +70,8 @@ pub fn plan(
   Report { recalls, urgent }
 }
 
-spec fn is_right(
+// Whether a loan has the right deadline for its own settlement period and its borrower's notice.
+pub spec fn is_right(
   recall: Recall,
   calendar: Calendar,
   record_date: Date,

@@ -1,0 +1,57 @@
+import system { FakeDisk }
+import ./helpers { date }
+
+const header = "loan_id,borrower,security,shares,settlement_days"
+
+fn fund_disk() -> FakeDisk {
+  var disk = FakeDisk.new()
+  disk.files["holidays.csv"] = copy "date\n2027-01-18\n".bytes
+  disk.files["a.csv"] = copy "{header}\nA1,Ash,ACME,100,1\nA2,Elm,ACME,200,2\n".bytes
+  disk.files["b.csv"] = copy "{header}\nB1,Elm,ACME,300,1\n".bytes
+  disk
+}
+
+with Fs, Disk, FileInfo, FileControl = fund_disk()
+
+fn plan(loan_files: [Text], holiday_file: Str = "holidays.csv") -> Report {
+  notice_days = Map<Text, Size>.of_pairs([("Ash", 1), ("Elm", 3)])
+  plan_recalls(loan_files, holiday_file, date("2027-01-20"), notice_days, date("2027-01-13"))
+}
+
+fn lines(recalls: [schedule.Recall]) -> List<Text> {
+  recalls.map(recall => "{recall.loan.id}: {recall.deadline}")
+}
+
+const all_loans: List<Text> = ["A1: recall by 2027-01-15", "A2: too late", "B1: recall today"]
+
+test "the loans of every file are reported in order" {
+  report = plan(["a.csv", "b.csv"])
+  expect lines(report.recalls) == all_loans
+  expect lines(report.urgent) == ["A2: too late", "B1: recall today"]
+}
+
+test "no files give an empty report" { expect plan([]) == Report { recalls: [], urgent: [] } }
+
+test "rows with the same id are each reported" {
+  Fs.files["c.csv"] = copy "{header}\nB1,Ash,ACME,5,1\n".bytes
+  expect lines(plan(["b.csv", "c.csv"]).recalls) == ["B1: recall today", "B1: recall by 2027-01-15"]
+}
+
+test "one bad file fails the whole call" {
+  expect plan(["a.csv", "gone.csv"]) fails Unreadable { file: "gone.csv", .. }
+  expect plan(["a.csv"], "gone.csv") fails Unreadable { file: "gone.csv", .. }
+  expect plan(["a.csv", "holidays.csv"]) fails Malformed { file: "holidays.csv", line: 1, .. }
+  expect plan(["a.csv"], "b.csv") fails Malformed { file: "b.csv", line: 1, .. }
+}
+
+test "one unknown borrower fails the whole call" {
+  Fs.files["c.csv"] = copy "{header}\nC1,Oak,ACME,5,1\n".bytes
+  expect plan(["a.csv", "c.csv"]) fails NoNoticePeriod { borrower: "Oak", loan_id: "C1" }
+}
+
+test "a failing disk gives the whole report or an error" {
+  simulate(() => {
+    report = plan(["a.csv", "b.csv"]) catch Unreadable(_) { return }
+    expect lines(report.recalls) == all_loans
+  })
+}
