@@ -34,3 +34,6 @@ export fn plan_recalls(
   for file in loan_files { loans.append(input.read_loans(file)) }
   schedule.plan(loans, calendar, record_date, notice_days, today)
 }
+
+// Reads a date written as YYYY-MM-DD, as in the holiday calendar. Returns none for anything else.
+export fn parse_date(text: Str) -> Date? { Date.read(text) }

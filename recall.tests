@@ -55,3 +55,6 @@ test "a failing disk gives the whole report or an error" {
     expect lines(report.recalls) == all_loans
   })
 }
+
+expect parse_date("2028-02-29") == Date.of(2028, 2, 29)
+expect parse_date("2027-02-29") is none
