@@ -1,0 +1,111 @@
+//! Calls the library as a Rust program does, on real files.
+
+use std::collections::BTreeMap;
+use std::fmt::Write;
+
+use stet_recall::stet::{self, ErrorKind};
+use stet_recall::{plan_recalls, Deadline, PlanRecallsFailure, Report, TimeDate};
+
+type Outcome = Result<Report, stet::Error<PlanRecallsFailure>>;
+
+const HEADER: &str = "loan_id,borrower,security,shares,settlement_days\n";
+const SAMPLE: &str = concat!(env!("CARGO_MANIFEST_DIR"), "/../../sample");
+
+fn date(year: i64, month: i64, day: i64) -> TimeDate {
+    TimeDate { year, month, day }
+}
+
+fn january(day: i64) -> TimeDate {
+    date(2027, 1, day)
+}
+
+fn write_file(name: &str, contents: &str) -> String {
+    let path = format!("{}/{name}", env!("CARGO_TARGET_TMPDIR"));
+    std::fs::write(&path, contents).unwrap();
+    path
+}
+
+async fn plan(loan_file: String, notice: usize, today: TimeDate, record_date: TimeDate) -> Outcome {
+    let notice_days = BTreeMap::from([("Elm".to_string(), notice)]);
+    let holidays = format!("{SAMPLE}/holidays.csv");
+    plan_recalls(&[loan_file], &holidays, &record_date, &notice_days, &today).await
+}
+
+fn plan_in_january(loan_file: String, notice: usize) -> Outcome {
+    stet::block_on(plan(loan_file, notice, january(13), january(20)))
+}
+
+#[test]
+fn calls_on_several_threads_each_get_their_own_answer() {
+    let expected = [
+        Deadline::DueOn(january(19)),
+        Deadline::DueOn(january(15)),
+        Deadline::DueOn(january(14)),
+        Deadline::DueToday,
+        Deadline::TooLate,
+    ];
+    std::thread::scope(|scope| {
+        for (notice, deadline) in expected.iter().enumerate() {
+            // The future is made here and awaited there, so it has to be Send.
+            let loans = format!("{SAMPLE}/loans-west.csv");
+            let call = plan(loans, notice, january(13), january(20));
+            scope.spawn(move || {
+                assert_eq!(stet::block_on(call).unwrap().recalls[0].deadline, *deadline);
+            });
+        }
+    });
+}
+
+#[test]
+fn each_failure_has_its_own_case() {
+    let failure = |loan_file| match plan_in_january(loan_file, 1) {
+        Err(stet::Error::Failed(failure)) => failure,
+        other => panic!("expected a failure, and got {other:?}"),
+    };
+
+    assert!(matches!(
+        failure(SAMPLE.to_string()),
+        PlanRecallsFailure::Unreadable(e) if e.file == SAMPLE && e.reason == "is_folder"
+    ));
+    assert!(matches!(
+        failure(write_file("short.csv", &format!("{HEADER}L1,Elm,ACME\n"))),
+        PlanRecallsFailure::Malformed(e) if e.file.ends_with("short.csv") && e.line == 2
+    ));
+    assert!(matches!(
+        failure(format!("{SAMPLE}/loans-east.csv")),
+        PlanRecallsFailure::NoNoticePeriod(e) if e.borrower == "Ash" && e.loan_id == "E-101"
+    ));
+}
+
+#[test]
+fn an_impossible_argument_is_rejected() {
+    for (notice, record_date) in [(1, date(2027, 2, 30)), (usize::MAX, january(20))] {
+        let loans = format!("{SAMPLE}/loans-west.csv");
+        assert!(matches!(
+            stet::block_on(plan(loans, notice, january(13), record_date)),
+            Err(stet::Error::Call(e)) if e.kind == ErrorKind::InvalidArgument
+        ));
+    }
+}
+
+#[test]
+fn a_million_loans_over_the_whole_range_of_dates() {
+    let mut text = HEADER.to_string();
+    for i in 0..1_000_000 {
+        writeln!(text, "L{i},Elm,ACME,100,{}", i * 5).unwrap();
+    }
+    let loans = write_file("million.csv", &text);
+    let outcome = stet::block_on(plan(loans.clone(), 0, date(0, 1, 1), date(9999, 12, 31)));
+    std::fs::remove_file(loans).unwrap();
+
+    // Those years have 521,775 weeks, and each loan takes a week more than the one before it. The
+    // sample's three holidays aren't enough to make another loan late.
+    let report = outcome.unwrap();
+    assert_eq!(report.recalls.len(), 1_000_000);
+    assert_eq!(
+        report.recalls[1].deadline,
+        Deadline::DueOn(date(9999, 12, 24))
+    );
+    assert_eq!(report.urgent.len(), 1_000_000 - 521_775);
+    assert_eq!(report.urgent[0].loan.id, "L521775");
+}
