@@ -61,6 +61,8 @@ fn parse_rows<Row: csv.Csv + Owned>(text: Str) -> List<Row> {
 
   var rows = List<Row>()
   while reader.next() {
+    // A spreadsheet saves a blank row as a line of commas.
+    if reader.row.all(cell => cell.is_blank()) { continue }
     rows.push(reader.decode<Row>(csv.RecordOptions { trim_cells: true }))
   }
 

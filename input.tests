@@ -72,6 +72,11 @@ test "a loan file needs every column, even if it has no loans" {
     == "loans.csv, line 2: the header has no column settlement_days"
 }
 
+test "a row of blank cells is a blank line" {
+  loans = loans_in("{loan_header}\n,,,,\nL1,Ash,ACME,5,1\n, ,,,\n")
+  expect loans.map(loan => loan.id) == ["L1"]
+}
+
 test "a loan with a blank name is refused" {
   expect loan_error("{loan_header}\n ,Ash,ACME,5,1\n")
     == "loans.csv, line 2: loan_id: can't be blank"
