@@ -29,6 +29,10 @@ export fn plan_recalls(
     }
   }
 
+  claim if succeeds {
+    result.urgent == result.recalls.filter(recall => recall.deadline is :too_late | :due_today)
+  }
+
   calendar = Calendar(input.read_holidays(holiday_file))
   var loans = List<Loan>()
   for file in loan_files { loans.append(input.read_loans(file)) }
