@@ -17,9 +17,6 @@ pub proof fn date_can_be_used(
 
   claim today < date <= record_date
   claim date.weekday() <= 5 and not holidays.has(date)
-
-  time.epoch_day_is_monotonic(today, date)
-  time.epoch_day_is_monotonic(record_date, date)
 }
 
 // The borrower is never short of time. A recall counts as settling in time exactly when the days
@@ -31,7 +28,6 @@ pub proof fn borrower_has_every_day(calendar: Calendar, day: Int, lead: Size, re
     == (range_list(day, record_day + 1).count(each => calendar.is_business_day(each)) > lead)
 
   if day <= record_day {
-    range_list_join(day, day + 1, record_day + 1)
     borrower_has_every_day(calendar, day + 1, lead, record_day)
     if lead > 0 {
       borrower_has_every_day(calendar, day + 1, lead - 1, record_day)
