@@ -14,3 +14,15 @@
 4. I'm never given a date in the past. A loan is too late exactly when no recall from today on would settle in time.
 5. Every loan gets an answer, and the urgent list has exactly those that are due today or too late.
 6. Nothing is guessed or skipped. If a file or a row can't be read, or a borrower has no notice period, I get an error that says where, and no report.
+
+## Other rules
+- The weekend is Saturday and Sunday, and one calendar serves for both notice and settlement.
+- Either period may be 0. The recall day itself isn't one of the days counted.
+- If the record date isn't a business day, shares have to settle by the last one before it. If it has passed, every loan is too late.
+- A borrower's name has to match its notice period's exactly, including case. Notice periods that no loan uses are ignored.
+- Every row is a loan, even if its id repeats or it has 0 shares. So a file that's given twice is reported twice.
+- `loan_id` and `borrower` can't be blank. `shares` and `settlement_days` are whole numbers from 0 up.
+- Column names ignore case. Spaces around an unquoted cell, blank rows and a byte-order mark are ignored.
+- A file with only its header has no loans or holidays. An empty file, or a header that lacks a column, is an error.
+- Holidays may be in any order, repeat, or fall on a weekend. One on a weekend isn't moved to a weekday.
+- Only the first problem is reported: the calendar's, then each loan file's in order, then a missing notice period.

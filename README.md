@@ -1,3 +1,74 @@
 # Recall before record date
 
-A library for Rust that finds the latest day to recall lent shares for a proxy vote.
+A library for Rust. It reads a fund's loan files and a holiday calendar, and finds the latest day to recall each loan so that the shares are back by a proxy vote's record date. It also lists the loans that are due today or already too late.
+
+## Try it
+
+    stet release recall.stet --lib rust -o dist/rust
+    cargo run --quiet --manifest-path hosts/rust/Cargo.toml -- \
+      2027-01-13 2027-01-20 sample/holidays.csv --notice Ash=1 --notice Elm=3 \
+      sample/loans-east.csv sample/loans-west.csv
+
+That builds the crate, and runs the small portfolio program in hosts/rust. The first date is today, and the second is the record date.
+
+    All loans (3):
+      E-101, 12000 ACME with Ash: recall by 2027-01-15
+      E-102, 5000 ACME with Elm: too late
+      W-7, 800 ACME with Elm: recall today
+    Due today or too late (2):
+      E-102, 5000 ACME with Elm: too late
+      W-7, 800 ACME with Elm: recall today
+
+E-101 needs a day of notice and a day to settle. Monday the 18th is a holiday, so a recall on Friday the 15th settles on Wednesday the 20th.
+
+## Call it
+
+Add `stet_recall = { path = "dist/rust" }` to your dependencies.
+
+```rust
+use std::collections::BTreeMap;
+use stet_recall::{plan_recalls, stet, TimeDate};
+
+fn main() -> Result<(), Box<dyn std::error::Error>> {
+    stet::block_on(async {
+        let loan_files = ["sample/loans-east.csv".to_string()];
+        let holiday_file = "sample/holidays.csv";
+        let record_date = TimeDate { year: 2027, month: 1, day: 20 };
+        let notice_days = BTreeMap::from([("Ash".to_string(), 1), ("Elm".to_string(), 3)]);
+        let today = TimeDate { year: 2027, month: 1, day: 13 };
+
+        let report =
+            plan_recalls(&loan_files, holiday_file, &record_date, &notice_days, &today).await?;
+        for recall in &report.urgent {
+            println!("{}: {}", recall.loan.id, recall.deadline); // E-102: too late
+        }
+        Ok(())
+    })
+}
+```
+
+- `report.recalls` has every loan, in the files' order, and `report.urgent` has those that are due today or too late. A deadline is `TooLate`, `DueToday` or `DueOn(date)`.
+- The call fails with `Unreadable`, `Malformed` (with the file and line) or `NoNoticePeriod`. There's never a partial report.
+- The future runs on any executor, but reading a file blocks the thread that polls it. A million loans take about 2 seconds and 600 MB, so give a large job a thread of its own.
+
+## The files
+
+Both are UTF-8 CSV with a header. Columns are found by name, and any others are ignored.
+
+| File | Columns |
+|-|-|
+| Loans | `loan_id`, `borrower`, `security`, `shares`, and `settlement_days` in business days |
+| Holidays | `date`, as YYYY-MM-DD. It has to list every holiday from today to the record date |
+
+## What's proved
+
+For the loans and holidays that were read, and any dates and periods:
+
+- A recall on the day that's given settles by the record date, and one on any later day wouldn't. A recall that's sent on a weekend or a holiday counts from the next business day.
+- Weekends and holidays never count as business days, and are never given as the recall day.
+- No date in the past is given. A loan is too late exactly when no recall from today on would settle in time.
+- The urgent list has exactly the loans that are due today or too late.
+- The planning step answers for each loan that it's handed, in order, and refuses only when a borrower has no notice period.
+- The library changes no file.
+
+Reading the CSV files, handing all of their loans to the planning step, and the Rust caller are only tested. The tests also compare deadlines with a plain count forward from every day. Dates and notice periods from Rust are checked on every call.
