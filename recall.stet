@@ -33,10 +33,34 @@ export fn plan_recalls(
     result.urgent == result.recalls.filter(recall => recall.deadline is :too_late | :due_today)
   }
 
+  // Every loan file is read, in order, and the report has all of their loans and no others.
+  claim before input.read_loans(file) { loan_files.get(input.read_loans.calls.size) == file }
+  claim if succeeds {
+    input.read_loans.calls.size == loan_files.size
+      and result.recalls.map(recall => recall.loan)
+        == input.read_loans.calls.flat_map(call => call.result else [])
+  }
+
+  // No problem is passed over, and nothing else is refused.
+  claim fails
+    == (input.read_holidays failed _ or input.read_loans failed _ or lacks_notice(notice_days))
+
   calendar = Calendar(input.read_holidays(holiday_file))
   var loans = List<Loan>()
-  for file in loan_files { loans.append(input.read_loans(file)) }
+  for done, file in loan_files {
+    invariant input.read_loans.calls.size == done
+    invariant loans == input.read_loans.calls.flat_map(call => call.result else [])
+    invariant loans.any(loan => not notice_days.has(loan.borrower)) == lacks_notice(notice_days)
+
+    loans.append(input.read_loans(file))
+  }
+
   schedule.plan(loans, calendar, record_date, notice_days, today)
+}
+
+// Whether a loan that has been read has a borrower with no notice period.
+spec fn lacks_notice(notice_days: Map<Text, Size>) -> Bool {
+  any input.read_loans returned loans { loans.any(loan => not notice_days.has(loan.borrower)) }
 }
 
 // Reads a date written as YYYY-MM-DD, as in the holiday calendar. Returns none for anything else.

@@ -37,6 +37,28 @@ test "rows with the same id are each reported" {
   expect lines(plan(["b.csv", "c.csv"]).recalls) == ["B1: recall today", "B1: recall by 2027-01-15"]
 }
 
+test "a loan is reported whatever its shares and security" {
+  Fs.files["c.csv"] = copy "{header}\nC1,Ash,ACME,0,1\nC2,Elm,ZINC,5,1\nC3,Elm,,0,2\n".bytes
+  report = plan(["c.csv"])
+  expect lines(report.recalls) == ["C1: recall by 2027-01-15", "C2: recall today", "C3: too late"]
+  expect lines(report.urgent) == ["C2: recall today", "C3: too late"]
+}
+
+test "a file that's given twice is reported twice" {
+  expect lines(plan(["b.csv", "a.csv", "b.csv"]).recalls) == ["B1: recall today"] + all_loans
+}
+
+test "each of a hundred files is read, even after one with no loans" {
+  files = List.filled_by(100, n => "{n}.csv")
+  for n, file in files {
+    row = if n % 2 == 0 { "" } else { "L{n},Elm,ACME,5,1\n" }
+    Fs.files[file] = copy "{header}\n{row}".bytes
+  }
+
+  expect lines(plan(files).urgent) == List.filled_by(50, n => "L{2 * n + 1}: recall today")
+  expect plan(files + ["gone.csv"]) fails Unreadable { file: "gone.csv", .. }
+}
+
 test "one bad file fails the whole call" {
   expect plan(["a.csv", "gone.csv"]) fails Unreadable { file: "gone.csv", .. }
   expect plan(["a.csv"], "gone.csv") fails Unreadable { file: "gone.csv", .. }
@@ -47,6 +69,14 @@ test "one bad file fails the whole call" {
 test "one unknown borrower fails the whole call" {
   Fs.files["c.csv"] = copy "{header}\nC1,Oak,ACME,5,1\n".bytes
   expect plan(["a.csv", "c.csv"]) fails NoNoticePeriod { borrower: "Oak", loan_id: "C1" }
+}
+
+test "the first problem is the calendar's, then a loan file's, then a notice period" {
+  Fs.files["oak.csv"] = copy "{header}\nC1,Oak,ACME,5,1\nC2,Yew,ACME,5,1\n".bytes
+  files: List<Text> = ["oak.csv", "first.csv", "second.csv"]
+  expect plan(files, "gone.csv") fails Unreadable { file: "gone.csv", .. }
+  expect plan(files) fails Unreadable { file: "first.csv", .. }
+  expect plan(files[..1]) fails NoNoticePeriod { borrower: "Oak", loan_id: "C1" }
 }
 
 test "a failing disk gives the whole report or an error" {
