@@ -24,6 +24,11 @@ test "a calendar may be written as a spreadsheet would" {
 
 test "a calendar with only a header has no holidays" { expect holidays_in("date\n").is_empty() }
 
+test "holidays that are written out are read back" (days: List<time.DayNumber>) {
+  holidays = days.map(day => Date.from_day_number(day))
+  expect holidays_in("date\n" + holidays.map(day => "{day}").join("\n")) == holidays
+}
+
 test "a calendar without its header is refused" {
   expect holiday_error(each("", "\n", "2027-01-18\n", "day\n2027-01-18\n"))
     == "holidays.csv, line 1: the header has no column date"

@@ -1,5 +1,6 @@
 import system { FakeDisk }
 import ./helpers { date }
+import ./model { counted_deadline }
 
 const header = "loan_id,borrower,security,shares,settlement_days"
 
@@ -84,6 +85,75 @@ test "a failing disk gives the whole report or an error" {
     report = plan(["a.csv", "b.csv"]) catch Unreadable(_) { return }
     expect lines(report.recalls) == all_loans
   })
+}
+
+test "every holiday of a long calendar counts" {
+  // The market is closed for ten years, apart from two days. Any other that's lost is a business
+  // day.
+  open_days = [date("2027-01-13"), date("2027-01-14")]
+  record_date = date("2036-12-31")
+  var closed = date("2027-01-01").through(record_date).filter(day => not open_days.has(day))
+  if each(false, true) { closed.reverse() }
+  write_calendar(closed)
+
+  Fs.files["c.csv"] = copy "{header}\nC0,Ash,ACME,5,0\nC1,Ash,ACME,5,1\nC2,Ash,ACME,5,2\n".bytes
+  notice_days = Map<Text, Size>.of_pairs([("Ash", 0)])
+  report = plan_recalls(["c.csv"], "holidays.csv", record_date, notice_days, open_days[0])
+  expect lines(report.recalls) == ["C0: recall by 2027-01-14", "C1: recall today", "C2: too late"]
+}
+
+fn write_calendar(holidays: [Date]) {
+  Fs.files["holidays.csv"] = copy ("date\n" + holidays.map(day => "{day}").join("\n")).bytes
+}
+
+type Offset = Int where 0 <= it <= 30
+type Period = Int where 0 <= it <= 5
+type Borrower = ash | elm
+type Security = acme | zinc
+data Row { id: u8, borrower: Borrower, security: Security, shares: Size, settlement: Period }
+
+fn around_new_year(offset: Offset) -> Date {
+  date("2026-12-20").plus_days(offset) else panic("that's in 2026 or 2027")
+}
+
+test "the report agrees with counting forward for each row of each file" (
+  files: List<List<Row>>,
+  holiday_offsets: List<Offset>,
+  today_offset: Offset,
+  record_offset: Offset,
+  notices: [Period; 2],
+) {
+  (today, record_date) = (around_new_year(today_offset), around_new_year(record_offset))
+  holidays = holiday_offsets.map(offset => around_new_year(offset))
+  write_calendar(holidays)
+
+  var names = List<Text>(), expected = Report { recalls: [], urgent: [] }
+  for n, rows in files {
+    var text = "{header}\n"
+    for row in rows {
+      loan = Loan {
+        id: "L{row.id}",
+        borrower: row.borrower.name,
+        security: row.security.name,
+        shares: row.shares,
+        settlement_days: row.settlement,
+      }
+
+      text.add("{loan.id},{loan.borrower},{loan.security},{loan.shares},{loan.settlement_days}\n")
+      notice = notices[Int(row.borrower)]
+      deadline = counted_deadline(today, record_date, holidays, notice, row.settlement)
+      expected.recalls.push(schedule.Recall { loan, deadline })
+      if deadline is :too_late | :due_today {
+        expected.urgent.push(schedule.Recall { loan, deadline })
+      }
+    }
+
+    names.push("{n}.csv")
+    Fs.files["{n}.csv"] = text.into_bytes()
+  }
+
+  notice_days = Map<Text, Size>.of_pairs([("ash", notices[0]), ("elm", notices[1])])
+  expect plan_recalls(names, "holidays.csv", record_date, notice_days, today) == expected
 }
 
 expect parse_date("2028-02-29") == Date.of(2028, 2, 29)

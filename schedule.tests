@@ -1,4 +1,5 @@
 import ./helpers { date }
+import ./model { counted_deadline }
 
 fn loan(id: Str, borrower: Str, settlement_days: Size) -> Loan {
   Loan { id, borrower, security: "ACME", shares: 100, settlement_days }
@@ -59,21 +60,6 @@ test "a borrower with no notice period is refused" {
   ) fails NoNoticePeriod { borrower: "ash", loan_id: "L2" }
 }
 
-// The model counts forward on real dates, and tries every day as the recall day.
-fn next_day(day: Date) -> Date { day.plus_days(1) else panic("the tests stay far from 9999") }
-
-fn first_open_day(from: Date, holidays: [Date]) -> Date {
-  var day = from
-  while day.weekday() is 6 | 7 or holidays.has(day) { day = next_day(day) }
-  day
-}
-
-fn business_days_after(from: Date, count: Int, holidays: [Date]) -> Date {
-  var day = first_open_day(from, holidays)
-  for _ in 0..count { day = first_open_day(next_day(day), holidays) }
-  day
-}
-
 type Offset = Int where 0 <= it <= 40
 type Period = Int where 0 <= it <= 8
 
@@ -90,14 +76,7 @@ test "a deadline agrees with counting forward from every day" (
 ) {
   (today, record_date) = (around_new_year(today_offset), around_new_year(record_offset))
   holidays = holiday_offsets.map(offset => around_new_year(offset))
-
-  var expected = Deadline.too_late
-  for day in today.through(record_date) {
-    notice_ends = business_days_after(day, notice, holidays)
-    if business_days_after(notice_ends, settlement, holidays) <= record_date {
-      expected = if day == today { :due_today } else { :due_on(day) }
-    }
-  }
+  expected = counted_deadline(today, record_date, holidays, notice, settlement)
 
   notice_days = Map<Text, Size>.of_pairs([("Ash", notice)])
   report =
