@@ -22,7 +22,10 @@
 - A borrower's name has to match its notice period's exactly, including case. Notice periods that no loan uses are ignored.
 - Every row is a loan, even if its id repeats or it has 0 shares. So a file that's given twice is reported twice.
 - `loan_id` and `borrower` can't be blank. `shares` and `settlement_days` are whole numbers from 0 up.
-- Column names ignore case. Spaces around an unquoted cell, blank rows and a byte-order mark are ignored.
+- A count may be written as `5.0`, but not as `5.000`, which could mean five thousand. A holiday may have midnight after it, as in `2027-01-18 00:00:00`, but no other time.
+- Column names ignore case. A column that's used can be there only once, and the others may repeat.
+- Spaces and tabs around a cell's text are ignored, and so is a byte-order mark.
+- A row whose cells are all blank is ignored, however many it has, and even above the header. Any other row has to have as many cells as the header.
 - A file with only its header has no loans or holidays. An empty file, or a header that lacks a column, is an error.
 - Holidays may be in any order, repeat, or fall on a weekend. One on a weekend isn't moved to a weekday.
 - Only the first problem is reported: the calendar's, then each loan file's in order, then a missing notice period.

@@ -1,3 +1,4 @@
+import csv
 import system { FakeDisk }
 import ./helpers { date }
 
@@ -80,6 +81,99 @@ test "a loan file needs every column, even if it has no loans" {
 test "a row of blank cells is a blank line" {
   loans = loans_in("{loan_header}\n,,,,\nL1,Ash,ACME,5,1\n, ,,,\n")
   expect loans.map(loan => loan.id) == ["L1"]
+}
+
+fn blank_row() -> Str {
+  each("   ", "\t", ",,", ",,,,", " , ,,,,,,", `"",""`, "\u{a0},")
+}
+
+test "a blank row of any width is ignored, wherever it is" {
+  (blank, end) = (blank_row(), each("\n", "\r\n"))
+  loans = loans_in(
+    [blank, loan_header, blank, "L1,Ash,ACME,5,1", blank, "L2,Ash,ACME,5,1", blank].join(end)
+  )
+  expect loans.map(loan => loan.id) == ["L1", "L2"]
+  expect holidays_in("\u{feff}" + [blank, "date", blank, "2027-01-18", blank].join(end))
+    == [date("2027-01-18")]
+}
+
+test "blank rows count as lines, and are no header" {
+  blank = blank_row()
+  expect holiday_error("{blank}\n{blank}\n")
+    == "holidays.csv, line 1: the header has no column date"
+  expect holiday_error("{blank}\nday\n") == "holidays.csv, line 2: the header has no column date"
+  expect holiday_error("{blank}\ndate,name\n{blank}\n2027-01-01,\"a\nb\"\nsoon,c\n")
+    == "holidays.csv, line 6: date: must be a date, such as 2026-01-02"
+}
+
+test "a row with anything in it has to be as wide as the header" {
+  row = each("L1", ",,x", "L1,Ash,ACME,5", "L1,Ash,ACME,5,1,", "L1,Ash,ACME,1,000,1", ",,,,,x")
+  expect loan_error("{loan_header}\n{row}\n")
+    == "loans.csv, line 2: a row has a different number of cells than the header"
+}
+
+test "a row isn't blank if an unused column has something" {
+  expect loan_error("{loan_header},note\n,,,,,call Ash\n")
+    == "loans.csv, line 2: loan_id: can't be blank"
+}
+
+test "unused columns may have the same name" {
+  names = each("note,note", "Note, note", ",")
+  expect loans_in("{names},{loan_header}\na,b,L1,Ash,ACME,5,1\n")
+    == [Loan { id: "L1", borrower: "Ash", security: "ACME", shares: 5, settlement_days: 1 }]
+  expect holidays_in("date,{names}\n2027-01-18,a,b\n") == [date("2027-01-18")]
+}
+
+test "a column that's used can't be there twice" {
+  name = each("loan_id", "borrower", "security", "shares", "settlement_days")
+  expect loan_error("{loan_header}, {name.upper_ascii()}\n")
+    == "loans.csv, line 1: the header has more than one column {name}"
+  expect holiday_error("date,name,date\n2027-01-01,a,2027-01-18\n")
+    == "holidays.csv, line 1: the header has more than one column date"
+}
+
+// Stet's own decoder is the reference for how a cell may be spelled.
+data Count { shares: Size }
+Count is csv.Csv
+data Day { date: Date }
+Day is csv.Csv
+
+test "a count is read as the csv package reads it" {
+  cell = each("", " ", "+", "-")
+    + each("", "0", "5", "007", "1234", "72057594037927937")
+    + each("", "\t", ".", ".0", ".00", ".000", ".0000", ".5", "e3", " 0")
+  text = "{loan_header}\nL1,Ash,ACME,{cell},1\n"
+  expected = csv.decode<Count>(text, ',', csv.RecordOptions {
+    trim_cells: true,
+  }) catch csv.RecordError(e) {
+    expect loan_error(text) == "loans.csv, line 2: shares: {e.message}"
+    return
+  }
+
+  expect loans_in(text).map(loan => loan.shares) == [expected[0].shares]
+}
+
+test "a zero fraction and midnight are accepted, and what's ambiguous isn't" {
+  expect loans_in("{loan_header}\nL1,Ash,ACME,5.0,1\n")[0].shares == 5
+  expect loan_error("{loan_header}\nL1,Ash,ACME,5.000,1\n")
+    == "loans.csv, line 2: shares: must be a whole number"
+  expect holidays_in("date\n2027-01-18 00:00:00\n") == [date("2027-01-18")]
+  expect holiday_error("date\n2027-01-18 23:00:00\n")
+    == "holidays.csv, line 2: date: must be a date, such as 2026-01-02"
+}
+
+test "a date is read as the csv package reads it" {
+  cell = each("2027-01-18", " 2028-02-29", "2027-02-29", "2027-1-18")
+    + each("", " ", "Z", "-05:00", "0", " 00:00:00", "T00:00:00.000", "T00:00:00Z", "T23:00:00")
+  text = "date\n{cell}\n"
+  expected = csv.decode<Day>(text, ',', csv.RecordOptions {
+    trim_cells: true,
+  }) catch csv.RecordError(e) {
+    expect holiday_error(text) == "holidays.csv, line 2: date: {e.message}"
+    return
+  }
+
+  expect holidays_in(text) == [expected[0].date]
 }
 
 test "a loan with a blank name is refused" {

@@ -2,7 +2,6 @@
 
 must only panic explicitly
 
-import csv
 import time { Date }
 import ./calendar { Calendar }
 import ./deadline { Deadline }
@@ -18,8 +17,6 @@ pub data Loan {
   // The business days that a return takes to settle, once the borrower's notice has run out.
   settlement_days: Size,
 }
-
-pub Loan is csv.Csv { id as "loan_id" }
 
 // A loan, and when it has to be recalled.
 pub data Recall { loan: Loan, deadline: Deadline }

@@ -1,0 +1,88 @@
+// Reads a CSV file a row at a time, as a spreadsheet or a person would write it.
+//
+// `csv.named_reader` won't do here. It takes a blank row for the header, refuses one of another
+// width, and refuses a repeated name even among the columns that nobody reads.
+
+must only panic explicitly
+
+import csv
+import scalars
+import time { Date }
+
+// What's wrong with a header or a row. Lines are counted from 1.
+pub data BadLine { line: Int, reason: Text }
+
+// The header is the first row that isn't blank.
+pub type Sheet { reader: csv.Reader, header: List<Text>, header_line: Int }
+
+pub type Column { name: Text, index: Size }
+
+const padding = ascii_set(" \t")
+
+pub fn Sheet.open(text: Str) -> Sheet fails BadLine {
+  var reader = csv.reader(text, ',')
+  if not next_filled_row(edit reader) { return Sheet { reader, header: [], header_line: 1 } }
+  Sheet { header: reader.row, header_line: reader.line, reader }
+}
+
+// Finds a column that the caller needs. If two had its name, taking either would be a guess.
+pub fn Sheet.column(self, name: Str) -> Column fails BadLine {
+  index = @header.find_where(heading => heading.trim().equals_no_case_ascii(name))
+    else fail BadLine { line: @header_line, reason: "the header has no column {name}" }
+  if @header[index + 1..].any(heading => heading.trim().equals_no_case_ascii(name)) {
+    fail BadLine { line: @header_line, reason: "the header has more than one column {name}" }
+  }
+
+  Column { name, index }
+}
+
+// Moves to the next row that isn't blank, or returns false if there's none.
+pub fn Sheet.next(edit self) -> Bool fails BadLine {
+  if not next_filled_row(edit @reader) { return false }
+
+  // A comma too many or too few would put cells under the wrong headings.
+  if @reader.row.size != @header.size {
+    fail BadLine { line: @reader.line, reason: "{csv.ErrorKind.wrong_cell_count.message()}" }
+  }
+
+  true
+}
+
+fn next_filled_row(edit reader: csv.Reader) -> Bool fails BadLine {
+  loop {
+    has_row = reader.next() catch e { fail BadLine { line: e.line, reason: "{e.kind.message()}" } }
+    if not has_row { return false }
+    if not reader.row.all(cell => cell.is_blank()) { return true }
+  }
+}
+
+// The rest read one cell of the current row.
+pub fn Sheet.text(self, column: Column) -> Str {
+  cell = @reader.row.get(column.index) else panic("a row has a cell for each heading")
+  cell.trim_chars(padding)
+}
+
+pub fn Sheet.filled_text(self, column: Column) -> Str fails BadLine {
+  cell = @text(column)
+  if cell.is_empty() { fail @bad_cell(column, "can't be blank") }
+  cell
+}
+
+// `scalars` also reads what other programs write for a count or a date, such as 5.0.
+pub fn Sheet.count(self, column: Column) -> Size fails BadLine {
+  cell = @text(column)
+  if cell.is_empty() {
+    fail @bad_cell(column, "is empty, but must be a whole number")
+  }
+
+  number = scalars.int(cell) else fail @bad_cell(column, "must be a whole number")
+  Size.of(number) else fail @bad_cell(column, "must be at least 0, and not too large")
+}
+
+pub fn Sheet.date(self, column: Column) -> Date fails BadLine {
+  scalars.date(@text(column)) else fail @bad_cell(column, "must be a date, such as 2026-01-02")
+}
+
+fn Sheet.bad_cell(self, column: Column, problem: Str) -> BadLine {
+  BadLine { line: @reader.line, reason: "{column.name}: {problem}" }
+}
