@@ -183,6 +183,14 @@ test "a loan with a blank name is refused" {
     == "loans.csv, line 2: borrower: can't be blank"
 }
 
+test "a name of invisible characters is blank too" {
+  blank = each("\u{a0}", "\u{200b}", "\"\n\"")
+  expect loan_error("{loan_header}\n{blank},Ash,ACME,5,1\n")
+    == "loans.csv, line 2: loan_id: can't be blank"
+  expect loan_error("{loan_header}\nL1,{blank},ACME,5,1\n")
+    == "loans.csv, line 2: borrower: can't be blank"
+}
+
 test "a number that isn't a count is refused" {
   bad = each("", "-1", "1.5", "T+1", "99999999999999999999")
   expect loan_error("{loan_header}\nL1,Ash,ACME,5,1\nL2,Ash,ACME,5,{bad}\n")

@@ -6,7 +6,7 @@ import time { Date }
 import ./calendar { Calendar }
 import ./deadline { Deadline }
 
-pub type Name = Text where not it.is_empty(), "can't be blank"
+pub type Name = Text where not it.is_blank(), "can't be blank"
 
 // Shares that are out on loan, as one row of a loan file gives them.
 pub data Loan {

@@ -64,7 +64,7 @@ pub fn Sheet.text(self, column: Column) -> Str {
 
 pub fn Sheet.filled_text(self, column: Column) -> Str fails BadLine {
   cell = @text(column)
-  if cell.is_empty() { fail @bad_cell(column, "can't be blank") }
+  if cell.is_blank() { fail @bad_cell(column, "can't be blank") }
   cell
 }
 
