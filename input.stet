@@ -5,6 +5,7 @@ must only panic explicitly
 import io
 import system
 import time { Date }
+import ./contents
 import ./schedule { Loan }
 import ./sheet { BadLine, Sheet }
 
@@ -23,11 +24,23 @@ Malformed is Shown {
 }
 
 pub fn read_holidays(file: Str) -> List<Date> fails Unreadable | Malformed {
+  claim if succeeds {
+    any io.read_text(path, _) returned text {
+      path == system.any_path(file) and contents.has_holidays(text, result)
+    }
+  }
+
   text = read_text(file)
   parse_holidays(text) catch e { fail Malformed { file, line: e.line, reason: e.reason } }
 }
 
 pub fn read_loans(file: Str) -> List<Loan> fails Unreadable | Malformed {
+  claim if succeeds {
+    any io.read_text(path, _) returned text {
+      path == system.any_path(file) and contents.has_loans(text, result)
+    }
+  }
+
   text = read_text(file)
   parse_loans(text) catch e { fail Malformed { file, line: e.line, reason: e.reason } }
 }
@@ -37,13 +50,27 @@ fn read_text(file: Str) -> Text fails Unreadable {
 }
 
 fn parse_holidays(text: Str) -> List<Date> fails BadLine {
+  claim if succeeds { contents.has_holidays(text, result) }
+
   var rows = Sheet.open(text), holidays = List<Date>()
   date = rows.column("date")
-  while rows.next() { holidays.push(rows.date(date)) }
+  spec (header, records) = (contents.header(text), contents.records(text))
+  while rows.next() {
+    invariant rows.headings() == header
+    invariant holidays.size <= records.size and rows.remaining() == records[holidays.size..]
+    invariant every i, holiday in holidays {
+      contents.spells_date(contents.cell(header, records[i], "date"), holiday)
+    }
+
+    holidays.push(rows.date(date))
+  }
+
   holidays
 }
 
 fn parse_loans(text: Str) -> List<Loan> fails BadLine {
+  claim if succeeds { contents.has_loans(text, result) }
+
   var rows = Sheet.open(text), loans = List<Loan>()
   id = rows.column("loan_id")
   borrower = rows.column("borrower")
@@ -51,7 +78,12 @@ fn parse_loans(text: Str) -> List<Loan> fails BadLine {
   shares = rows.column("shares")
   settlement_days = rows.column("settlement_days")
 
+  spec (header, records) = (contents.header(text), contents.records(text))
   while rows.next() {
+    invariant rows.headings() == header
+    invariant loans.size <= records.size and rows.remaining() == records[loans.size..]
+    invariant every i, loan in loans { contents.is_loan(header, records[i], loan) }
+
     loans.push(Loan {
       id: rows.filled_text(id),
       borrower: rows.filled_text(borrower),

@@ -141,7 +141,21 @@ Day is csv.Csv
 test "a count is read as the csv package reads it" {
   cell = each("", " ", "+", "-")
     + each("", "0", "5", "007", "1234", "72057594037927937")
-    + each("", "\t", ".", ".0", ".00", ".000", ".0000", ".5", "e3", " 0")
+    + each(
+      "",
+      "\t",
+      ".",
+      ".0",
+      ".00",
+      ".000",
+      ".0000",
+      ".5",
+      "e3",
+      "e+05",
+      ".e+9",
+      ".00638E+11",
+      " 0",
+    )
   text = "{loan_header}\nL1,Ash,ACME,{cell},1\n"
   expected = csv.decode<Count>(text, ',', csv.RecordOptions {
     trim_cells: true,

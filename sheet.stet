@@ -8,18 +8,42 @@ must only panic explicitly
 import csv
 import scalars
 import time { Date }
+import ./contents
 
 // What's wrong with a header or a row. Lines are counted from 1.
 pub data BadLine { line: Int, reason: Text }
 
 // The header is the first row that isn't blank.
 pub type Sheet { reader: csv.Reader, header: List<Text>, header_line: Int }
+  claim is_plain(@reader)
 
-pub type Column { name: Text, index: Size }
+spec fn is_plain(reader: csv.Reader) -> Bool {
+  reader.separator_byte() == ',' and not reader.is_exact() and reader.names.size == 0
+}
+
+// Claims see a sheet as bytes: its header, its current row, and the records still to come.
+pub spec fn Sheet.headings(self) -> List<List<u8>> { as_bytes(@header) }
+pub spec fn Sheet.row(self) -> List<List<u8>> { as_bytes(@reader.row) }
+
+pub spec fn Sheet.remaining(self) -> List<List<List<u8>>> {
+  contents.filled_rows(@reader.remaining())
+}
+
+spec fn as_bytes(row: [Text]) -> List<List<u8>> { row.map(cell => cell.bytes) }
+
+pub type Column { pub readonly name: Text, index: Size }
+
+pub spec fn Column.is_in(self, headings: [List<u8>]) -> Bool {
+  headings.find_where(heading => contents.is_named(heading, @name)) == @index
+}
 
 const padding = ascii_set(" \t")
 
 pub fn Sheet.open(text: Str) -> Sheet fails BadLine {
+  claim if succeeds {
+    result.headings() == contents.header(text) and result.remaining() == contents.records(text)
+  }
+
   var reader = csv.reader(text, ',')
   if not next_filled_row(edit reader) { return Sheet { reader, header: [], header_line: 1 } }
   Sheet { header: reader.row, header_line: reader.line, reader }
@@ -27,6 +51,8 @@ pub fn Sheet.open(text: Str) -> Sheet fails BadLine {
 
 // Finds a column that the caller needs. If two had its name, taking either would be a guess.
 pub fn Sheet.column(self, name: Str) -> Column fails BadLine {
+  claim if succeeds { result.name == name and result.is_in(@headings()) }
+
   index = @header.find_where(heading => heading.trim().equals_no_case_ascii(name))
     else fail BadLine { line: @header_line, reason: "the header has no column {name}" }
   if @header[index + 1..].any(heading => heading.trim().equals_no_case_ascii(name)) {
@@ -38,6 +64,15 @@ pub fn Sheet.column(self, name: Str) -> Column fails BadLine {
 
 // Moves to the next row that isn't blank, or returns false if there's none.
 pub fn Sheet.next(edit self) -> Bool fails BadLine {
+  claim @headings() == (old self).headings()
+  claim if succeeds {
+    if result {
+      (old self).remaining() == [@row()] + @remaining() and @row().size == @headings().size
+    } else {
+      (old self).remaining().is_empty()
+    }
+  }
+
   if not next_filled_row(edit @reader) { return false }
 
   // A comma too many or too few would put cells under the wrong headings.
@@ -49,7 +84,20 @@ pub fn Sheet.next(edit self) -> Bool fails BadLine {
 }
 
 fn next_filled_row(edit reader: csv.Reader) -> Bool fails BadLine {
+  proved require is_plain(reader)
+  spec rows = contents.filled_rows(old reader.remaining())
+  claim is_plain(reader)
+  claim if succeeds {
+    if result {
+      rows == [as_bytes(reader.row)] + contents.filled_rows(reader.remaining())
+    } else {
+      rows.is_empty() and reader.remaining() == ""
+    }
+  }
+
   loop {
+    invariant is_plain(reader) and contents.filled_rows(reader.remaining()) == rows
+
     has_row = reader.next() catch e { fail BadLine { line: e.line, reason: "{e.kind.message()}" } }
     if not has_row { return false }
     if not reader.row.all(cell => cell.is_blank()) { return true }
@@ -57,12 +105,25 @@ fn next_filled_row(edit reader: csv.Reader) -> Bool fails BadLine {
 }
 
 // The rest read one cell of the current row.
+pub spec fn Sheet.has_cell(self, column: Column) -> Bool {
+  column.is_in(@headings()) and @row().size == @headings().size
+}
+
+pub spec fn Sheet.cell(self, column: Column) -> [u8] {
+  contents.cell(@headings(), @row(), column.name)
+}
+
 pub fn Sheet.text(self, column: Column) -> Str {
-  cell = @reader.row.get(column.index) else panic("a row has a cell for each heading")
-  cell.trim_chars(padding)
+  proved require @has_cell(column)
+  claim result == @cell(column)
+
+  @reader.row[column.index].trim_chars(padding)
 }
 
 pub fn Sheet.filled_text(self, column: Column) -> Str fails BadLine {
+  proved require @has_cell(column)
+  claim if succeeds { result == @cell(column) and not result.is_blank() }
+
   cell = @text(column)
   if cell.is_blank() { fail @bad_cell(column, "can't be blank") }
   cell
@@ -70,6 +131,9 @@ pub fn Sheet.filled_text(self, column: Column) -> Str fails BadLine {
 
 // `scalars` also reads what other programs write for a count or a date, such as 5.0.
 pub fn Sheet.count(self, column: Column) -> Size fails BadLine {
+  proved require @has_cell(column)
+  claim if succeeds { contents.spells_count(@cell(column), result) }
+
   cell = @text(column)
   if cell.is_empty() {
     fail @bad_cell(column, "is empty, but must be a whole number")
@@ -80,6 +144,9 @@ pub fn Sheet.count(self, column: Column) -> Size fails BadLine {
 }
 
 pub fn Sheet.date(self, column: Column) -> Date fails BadLine {
+  proved require @has_cell(column)
+  claim if succeeds { contents.spells_date(@cell(column), result) }
+
   scalars.date(@text(column)) else fail @bad_cell(column, "must be a date, such as 2026-01-02")
 }
 

@@ -1,0 +1,70 @@
+// Says what a file's text holds, for the claims of the code that reads it. Nothing here is built.
+// Text is split into cells by the csv package's own definition of RFC 4180.
+
+import csv
+import scalars
+import time { Date }
+import ./schedule { Loan }
+
+// Each record of a calendar gives one holiday, in order.
+pub spec fn has_holidays(text: [u8], holidays: [Date]) -> Bool {
+  holidays.size == records(text).size and every i, holiday in holidays {
+    spells_date(cell(header(text), records(text)[i], "date"), holiday)
+  }
+}
+
+// Each record of a loan file gives one loan, in order.
+pub spec fn has_loans(text: [u8], loans: [Loan]) -> Bool {
+  loans.size == records(text).size
+    and every i, loan in loans { is_loan(header(text), records(text)[i], loan) }
+}
+
+pub spec fn is_loan(header: [List<u8>], record: [List<u8>], loan: Loan) -> Bool {
+  loan.id == cell(header, record, "loan_id")
+    and loan.borrower == cell(header, record, "borrower")
+    and loan.security == cell(header, record, "security")
+    and spells_count(cell(header, record, "shares"), loan.shares)
+    and spells_count(cell(header, record, "settlement_days"), loan.settlement_days)
+}
+
+// The rows that have something in them.
+pub spec fn filled_rows(text: [u8]) -> List<List<List<u8>>> {
+  csv.table_of(text, ',').filter(row => not is_blank_row(row))
+}
+
+pub spec fn is_blank_row(row: [List<u8>]) -> Bool {
+  every cell in row { is_blank(cell) }
+}
+
+pub spec fn is_blank(cell: [u8]) -> Bool {
+  every n in utf8_chars(cell) { is_blank_char(n) }
+}
+
+// A file's header is the first of those, and its records are the others.
+pub spec fn header(text: [u8]) -> List<List<u8>> {
+  filled_rows(csv.without_bom(text, true)).first() else []
+}
+
+pub spec fn records(text: [u8]) -> List<List<List<u8>>> {
+  rows = filled_rows(csv.without_bom(text, true))
+  rows[min(1, rows.size)..]
+}
+
+pub spec fn is_named(heading: [u8], name: [u8]) -> Bool {
+  heading.trim().equals_no_case_ascii(name)
+}
+
+// The cell of `record` that's under the heading `name`, without the spaces around it.
+pub spec fn cell(header: [List<u8>], record: [List<u8>], name: [u8]) -> [u8] {
+  index = header.find_where(heading => is_named(heading, name)) else return []
+  (record.get(index) else []).trim_chars(ascii_set(" \t"))
+}
+
+// Plain digits mean what they say. What another spelling means, such as 5.0, is left to `scalars`.
+pub spec fn spells_count(cell: [u8], count: Int) -> Bool {
+  if parsed_int(cell) is some(number) { return count == number }
+  cell.size <= 1 << 48 and is_utf8(cell) and scalars.int(cell) == count
+}
+
+// The cell begins with this date, as YYYY-MM-DD.
+pub spec fn spells_date(cell: [u8], date: Date) -> Bool { cell.starts_with(time.date_text(date)) }
