@@ -3,19 +3,25 @@
 
 import csv
 import scalars
+import system
 import time { Date }
 import ./schedule { Loan }
 
 // Each record of a calendar gives one holiday, in order.
 pub spec fn has_holidays(text: [u8], holidays: [Date]) -> Bool {
-  holidays.size == records(text).size and every i, holiday in holidays {
-    spells_date(cell(header(text), records(text)[i], "date"), holiday)
-  }
+  is_sheet(text)
+    and has_column(header(text), "date")
+    and holidays.size == records(text).size
+    and every i, holiday in holidays {
+      spells_date(cell(header(text), records(text)[i], "date"), holiday)
+    }
 }
 
 // Each record of a loan file gives one loan, in order.
 pub spec fn has_loans(text: [u8], loans: [Loan]) -> Bool {
-  loans.size == records(text).size
+  is_sheet(text)
+    and has_loan_columns(header(text))
+    and loans.size == records(text).size
     and every i, loan in loans { is_loan(header(text), records(text)[i], loan) }
 }
 
@@ -26,6 +32,43 @@ pub spec fn is_loan(header: [List<u8>], record: [List<u8>], loan: Loan) -> Bool 
     and spells_count(cell(header, record, "shares"), loan.shares)
     and spells_count(cell(header, record, "settlement_days"), loan.settlement_days)
 }
+
+// Nothing is wrong with this calendar, and its dates are written as YYYY-MM-DD.
+pub spec fn is_good_calendar(text: [u8]) -> Bool {
+  is_sheet(text) and has_column(header(text), "date") and every record in records(text) {
+    time.parsed_date(cell(header(text), record, "date")) is not none
+  }
+}
+
+// Nothing is wrong with this loan file, and its counts are written in digits.
+pub spec fn is_good_loan_file(text: [u8]) -> Bool {
+  is_sheet(text)
+    and has_loan_columns(header(text))
+    and every record in records(text) { is_good_loan(header(text), record) }
+}
+
+pub spec fn is_good_loan(header: [List<u8>], record: [List<u8>]) -> Bool {
+  not is_blank(cell(header, record, "loan_id"))
+    and not is_blank(cell(header, record, "borrower"))
+    and is_count(cell(header, record, "shares"))
+    and is_count(cell(header, record, "settlement_days"))
+}
+
+spec fn has_loan_columns(header: [List<u8>]) -> Bool {
+  has_column(header, "loan_id")
+    and has_column(header, "borrower")
+    and has_column(header, "security")
+    and has_column(header, "shares")
+    and has_column(header, "settlement_days")
+}
+
+// The text is CSV to its end, and each record is as wide as the header.
+spec fn is_sheet(text: [u8]) -> Bool {
+  is_csv(csv.without_bom(text, true))
+    and every record in records(text) { record.size == header(text).size }
+}
+
+pub spec fn is_csv(text: [u8]) -> Bool { csv.is_table(text, ',', system.no_limit) }
 
 // The rows that have something in them.
 pub spec fn filled_rows(text: [u8]) -> List<List<List<u8>>> {
@@ -54,10 +97,18 @@ pub spec fn is_named(heading: [u8], name: [u8]) -> Bool {
   heading.trim().equals_no_case_ascii(name)
 }
 
+pub spec fn has_column(header: [List<u8>], name: [u8]) -> Bool {
+  header.count(heading => is_named(heading, name)) == 1
+}
+
 // The cell of `record` that's under the heading `name`, without the spaces around it.
 pub spec fn cell(header: [List<u8>], record: [List<u8>], name: [u8]) -> [u8] {
   index = header.find_where(heading => is_named(heading, name)) else return []
   (record.get(index) else []).trim_chars(ascii_set(" \t"))
+}
+
+pub spec fn is_count(cell: [u8]) -> Bool {
+  parsed_int(cell) is some(number) and 0 <= number <= 1 << 56
 }
 
 // Plain digits mean what they say. What another spelling means, such as 5.0, is left to `scalars`.

@@ -2,6 +2,7 @@
 
 must only panic explicitly
 
+import csv
 import io
 import system
 import time { Date }
@@ -30,6 +31,12 @@ pub fn read_holidays(file: Str) -> List<Date> fails Unreadable | Malformed {
     }
   }
 
+  claim if fails {
+    is_unreadable(file) or any io.read_text(path, _) returned text {
+      path == system.any_path(file) and not contents.is_good_calendar(text)
+    }
+  }
+
   text = read_text(file)
   parse_holidays(text) catch e { fail Malformed { file, line: e.line, reason: e.reason } }
 }
@@ -41,8 +48,18 @@ pub fn read_loans(file: Str) -> List<Loan> fails Unreadable | Malformed {
     }
   }
 
+  claim if fails {
+    is_unreadable(file) or any io.read_text(path, _) returned text {
+      path == system.any_path(file) and not contents.is_good_loan_file(text)
+    }
+  }
+
   text = read_text(file)
   parse_loans(text) catch e { fail Malformed { file, line: e.line, reason: e.reason } }
+}
+
+spec fn is_unreadable(file: Str) -> Bool {
+  any io.read_text(path, _) failed _ { path == system.any_path(file) }
 }
 
 fn read_text(file: Str) -> Text fails Unreadable {
@@ -51,6 +68,7 @@ fn read_text(file: Str) -> Text fails Unreadable {
 
 fn parse_holidays(text: Str) -> List<Date> fails BadLine {
   claim if succeeds { contents.has_holidays(text, result) }
+  claim if contents.is_good_calendar(text) { succeeds }
 
   var rows = Sheet.open(text), holidays = List<Date>()
   date = rows.column("date")
@@ -58,6 +76,8 @@ fn parse_holidays(text: Str) -> List<Date> fails BadLine {
   while rows.next() {
     invariant rows.headings() == header
     invariant holidays.size <= records.size and rows.remaining() == records[holidays.size..]
+    invariant rows.is_csv() == contents.is_csv(csv.without_bom(text, true))
+    invariant every i in 0..holidays.size { records[i].size == header.size }
     invariant every i, holiday in holidays {
       contents.spells_date(contents.cell(header, records[i], "date"), holiday)
     }
@@ -70,6 +90,7 @@ fn parse_holidays(text: Str) -> List<Date> fails BadLine {
 
 fn parse_loans(text: Str) -> List<Loan> fails BadLine {
   claim if succeeds { contents.has_loans(text, result) }
+  claim if contents.is_good_loan_file(text) { succeeds }
 
   var rows = Sheet.open(text), loans = List<Loan>()
   id = rows.column("loan_id")
@@ -82,8 +103,12 @@ fn parse_loans(text: Str) -> List<Loan> fails BadLine {
   while rows.next() {
     invariant rows.headings() == header
     invariant loans.size <= records.size and rows.remaining() == records[loans.size..]
+    invariant rows.is_csv() == contents.is_csv(csv.without_bom(text, true))
+    invariant every i in 0..loans.size { records[i].size == header.size }
     invariant every i, loan in loans { contents.is_loan(header, records[i], loan) }
 
+    prove loans.size < records.size and rows.row() == records[loans.size]
+    prove if contents.is_good_loan_file(text) { contents.is_good_loan(header, rows.row()) }
     loans.push(Loan {
       id: rows.filled_text(id),
       borrower: rows.filled_text(borrower),

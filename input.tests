@@ -213,6 +213,17 @@ test "a number that isn't a count is refused" {
     .starts_with("loans.csv, line 2: shares: ")
 }
 
+test "a bad row at the end of a long file is refused, with its line" {
+  (bad, reason) = each(
+    ("L2,Ash,ACME,x,1", "shares: must be a whole number"),
+    ("L2,Ash,ACME,5", "a row has a different number of cells than the header"),
+    ("\"L2,Ash,ACME,5,1", "a quote isn't closed"),
+  )
+
+  rows = "L1,Ash,ACME,5,1\n".repeat(2000)
+  expect loan_error("{loan_header}\n{rows}{bad}") == "loans.csv, line 2002: {reason}"
+}
+
 test "loans that are written out are read back" (rows: List<(Text, Size, Size)>) {
   // The brackets keep a name from being blank or having spaces around it.
   loans = rows.map(((name, shares, settlement_days)) => {

@@ -7,6 +7,7 @@ must only panic explicitly
 
 import csv
 import scalars
+import system
 import time { Date }
 import ./contents
 
@@ -18,7 +19,14 @@ pub type Sheet { reader: csv.Reader, header: List<Text>, header_line: Int }
   claim is_plain(@reader)
 
 spec fn is_plain(reader: csv.Reader) -> Bool {
-  reader.separator_byte() == ',' and not reader.is_exact() and reader.names.size == 0
+  reader.separator_byte() == ','
+    and not reader.is_exact()
+    and reader.names.size == 0
+    and (reader.has_failed() or reader.max_cells == system.no_limit)
+}
+
+spec fn can_finish(reader: csv.Reader) -> Bool {
+  not reader.has_failed() and contents.is_csv(reader.remaining())
 }
 
 // Claims see a sheet as bytes: its header, its current row, and the records still to come.
@@ -28,6 +36,9 @@ pub spec fn Sheet.row(self) -> List<List<u8>> { as_bytes(@reader.row) }
 pub spec fn Sheet.remaining(self) -> List<List<List<u8>>> {
   contents.filled_rows(@reader.remaining())
 }
+
+// Whether the text that's still to come is CSV.
+pub spec fn Sheet.is_csv(self) -> Bool { can_finish(@reader) }
 
 spec fn as_bytes(row: [Text]) -> List<List<u8>> { row.map(cell => cell.bytes) }
 
@@ -40,6 +51,7 @@ pub spec fn Column.is_in(self, headings: [List<u8>]) -> Bool {
 const padding = ascii_set(" \t")
 
 pub fn Sheet.open(text: Str) -> Sheet fails BadLine {
+  claim contents.is_csv(csv.without_bom(text, true)) == (succeeds and result.is_csv())
   claim if succeeds {
     result.headings() == contents.header(text) and result.remaining() == contents.records(text)
   }
@@ -51,6 +63,7 @@ pub fn Sheet.open(text: Str) -> Sheet fails BadLine {
 
 // Finds a column that the caller needs. If two had its name, taking either would be a guess.
 pub fn Sheet.column(self, name: Str) -> Column fails BadLine {
+  claim succeeds == contents.has_column(@headings(), name)
   claim if succeeds { result.name == name and result.is_in(@headings()) }
 
   index = @header.find_where(heading => heading.trim().equals_no_case_ascii(name))
@@ -65,6 +78,11 @@ pub fn Sheet.column(self, name: Str) -> Column fails BadLine {
 // Moves to the next row that isn't blank, or returns false if there's none.
 pub fn Sheet.next(edit self) -> Bool fails BadLine {
   claim @headings() == (old self).headings()
+  claim if succeeds { @is_csv() == (old self).is_csv() and (result or @is_csv()) }
+  claim if fails and (old self).is_csv() {
+    (old self).remaining().first() is some(record) and record.size != @headings().size
+  }
+
   claim if succeeds {
     if result {
       (old self).remaining() == [@row()] + @remaining() and @row().size == @headings().size
@@ -87,20 +105,27 @@ fn next_filled_row(edit reader: csv.Reader) -> Bool fails BadLine {
   proved require is_plain(reader)
   spec rows = contents.filled_rows(old reader.remaining())
   claim is_plain(reader)
+  claim can_finish(old reader) == (succeeds and can_finish(reader))
   claim if succeeds {
     if result {
       rows == [as_bytes(reader.row)] + contents.filled_rows(reader.remaining())
     } else {
-      rows.is_empty() and reader.remaining() == ""
+      rows.is_empty() and reader.remaining() == "" and can_finish(reader)
     }
   }
 
   loop {
     invariant is_plain(reader) and contents.filled_rows(reader.remaining()) == rows
+    invariant can_finish(reader) == can_finish(old reader)
 
+    spec unread = reader.remaining()
     has_row = reader.next() catch e { fail BadLine { line: e.line, reason: "{e.kind.message()}" } }
     if not has_row { return false }
-    if not reader.row.all(cell => cell.is_blank()) { return true }
+    is_blank = reader.row.all(cell => cell.is_blank())
+    prove csv.table_of(unread, ',')
+      == [as_bytes(reader.row)] + csv.table_of(reader.remaining(), ',')
+    prove is_blank == contents.is_blank_row(as_bytes(reader.row))
+    if not is_blank { return true }
   }
 }
 
@@ -122,6 +147,7 @@ pub fn Sheet.text(self, column: Column) -> Str {
 
 pub fn Sheet.filled_text(self, column: Column) -> Str fails BadLine {
   proved require @has_cell(column)
+  claim fails == contents.is_blank(@cell(column))
   claim if succeeds { result == @cell(column) and not result.is_blank() }
 
   cell = @text(column)
@@ -132,6 +158,7 @@ pub fn Sheet.filled_text(self, column: Column) -> Str fails BadLine {
 // `scalars` also reads what other programs write for a count or a date, such as 5.0.
 pub fn Sheet.count(self, column: Column) -> Size fails BadLine {
   proved require @has_cell(column)
+  claim if contents.is_count(@cell(column)) { succeeds }
   claim if succeeds { contents.spells_count(@cell(column), result) }
 
   cell = @text(column)
@@ -145,6 +172,7 @@ pub fn Sheet.count(self, column: Column) -> Size fails BadLine {
 
 pub fn Sheet.date(self, column: Column) -> Date fails BadLine {
   proved require @has_cell(column)
+  claim if time.parsed_date(@cell(column)) is not none { succeeds }
   claim if succeeds { contents.spells_date(@cell(column), result) }
 
   scalars.date(@text(column)) else fail @bad_cell(column, "must be a date, such as 2026-01-02")
