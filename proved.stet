@@ -2,6 +2,7 @@
 
 import time { Date }
 import ./calendar { Calendar }
+import ./contents
 import ./deadline { Deadline }
 
 // A date that the fund is given is never in the past, on a weekend or on a holiday.
@@ -33,4 +34,19 @@ pub proof fn borrower_has_every_day(calendar: Calendar, day: Int, lead: Size, re
       borrower_has_every_day(calendar, day + 1, lead - 1, record_day)
     }
   }
+}
+
+// A date that's in the calendar file, on whatever row, is never a business day.
+pub proof fn listed_holiday_is_closed(text: Str, holidays: [Date], row: Size, date: Date) {
+  require contents.has_holidays(text, holidays), row < contents.records(text).size
+  require contents.cell(contents.header(text), contents.records(text)[row], "date")
+    == time.date_text(date)
+
+  claim if Calendar(holidays) returns calendar {
+    not calendar.is_business_day(time.epoch_day(date))
+  }
+
+  time.date_text_round_trip(holidays[row], time.date_text(date))
+  time.date_text_round_trip(date, time.date_text(date))
+  prove holidays[row] == date
 }

@@ -64,4 +64,8 @@ spec fn lacks_notice(notice_days: Map<Text, Size>) -> Bool {
 }
 
 // Reads a date written as YYYY-MM-DD, as in the holiday calendar. Returns none for anything else.
-export fn parse_date(text: Str) -> Date? { Date.read(text) }
+export fn parse_date(text: Str) -> Date? {
+  claim result == time.parsed_date(text)
+
+  Date.read(text)
+}
