@@ -32,6 +32,26 @@ Due today or too late (2):
 }
 
 #[test]
+fn every_file_is_passed_on_wherever_it_stands() {
+    let output = portfolio(
+        "2027-01-07 2027-01-20 holidays.csv loans-west.csv --notice Ash=1 loans-east.csv \
+         --notice Elm=3 loans-west.csv",
+    );
+    assert!(output.status.success());
+    assert_eq!(
+        String::from_utf8(output.stdout).unwrap(),
+        "\
+All loans (4):
+  W-7, 800 ACME with Elm: recall by 2027-01-13
+  E-101, 12000 ACME with Ash: recall by 2027-01-15
+  E-102, 5000 ACME with Elm: recall by 2027-01-12
+  W-7, 800 ACME with Elm: recall by 2027-01-13
+Due today or too late (0):
+"
+    );
+}
+
+#[test]
 fn a_mistake_prints_a_message_and_no_report() {
     for (args, message) in [
         (
@@ -53,6 +73,11 @@ fn a_mistake_prints_a_message_and_no_report() {
         (
             "2027-01-20 holidays.csv --notice Ash=3 --notice Ash=1 loans-east.csv",
             "Ash has two notice periods",
+        ),
+        (
+            "2027-01-20 holidays.csv --notice Ash=1",
+            "usage: portfolio TODAY RECORD_DATE HOLIDAY_FILE \
+             [--notice BORROWER=DAYS]... LOAN_FILE...",
         ),
     ] {
         let output = portfolio(&format!("2027-01-13 {args}"));

@@ -109,3 +109,44 @@ fn a_million_loans_over_the_whole_range_of_dates() {
     assert_eq!(report.urgent.len(), 1_000_000 - 521_775);
     assert_eq!(report.urgent[0].loan.id, "L521775");
 }
+
+#[test]
+fn a_path_that_names_no_file_is_unreadable() {
+    for path in ["", "-", "loans\0.csv"] {
+        assert!(matches!(
+            plan_in_january(path.to_string(), 1),
+            Err(stet::Error::Failed(PlanRecallsFailure::Unreadable(e))) if e.file == path
+        ));
+    }
+}
+
+#[test]
+fn a_thousand_files_and_a_calendar_of_a_million_rows() {
+    // The one holiday that matters comes last.
+    let rows = "2027-01-01\n".repeat(999_999);
+    let holidays = write_file("long-calendar.csv", &format!("date\n{rows}2027-01-18"));
+    let loan_files: Vec<String> = (0..1000)
+        .map(|i| {
+            let text = format!("{HEADER}L{i},Elm,S{i},{i},1\n");
+            write_file(&format!("desk-{i}.csv"), &text)
+        })
+        .collect();
+
+    let notice_days = BTreeMap::from([("Elm".to_string(), 3)]);
+    let (record_date, today) = (january(20), january(13));
+    let call = plan_recalls(&loan_files, &holidays, &record_date, &notice_days, &today);
+    let outcome = stet::block_on(call);
+    for file in loan_files.iter().chain([&holidays]) {
+        std::fs::remove_file(file).unwrap();
+    }
+
+    let report = outcome.unwrap();
+    assert_eq!(report.recalls.len(), 1000);
+    for (i, recall) in report.recalls.iter().enumerate() {
+        assert_eq!(recall.loan.id, format!("L{i}"));
+        assert_eq!(recall.loan.security, format!("S{i}"));
+        assert_eq!(recall.loan.shares, i);
+        assert_eq!(recall.deadline, Deadline::DueToday);
+    }
+    assert_eq!(report.urgent, report.recalls);
+}
