@@ -24,6 +24,7 @@ Malformed is Shown {
   fn text(self) -> Text { "{@file}, line {@line}: {@reason}" }
 }
 
+// Each reader returns all that its file holds, and refuses only a file that has something wrong.
 pub fn read_holidays(file: Str) -> List<Date> fails Unreadable | Malformed {
   claim if succeeds {
     any io.read_text(path, _) returned text {
@@ -77,7 +78,8 @@ fn parse_holidays(text: Str) -> List<Date> fails BadLine {
     invariant rows.headings() == header
     invariant holidays.size <= records.size and rows.remaining() == records[holidays.size..]
     invariant rows.is_csv() == contents.is_csv(csv.without_bom(text, true))
-    invariant every i in 0..holidays.size { records[i].size == header.size }
+
+    // Each record that has been passed gave the holiday at its position.
     invariant every i, holiday in holidays {
       contents.spells_date(contents.cell(header, records[i], "date"), holiday)
     }
@@ -101,14 +103,13 @@ fn parse_loans(text: Str) -> List<Loan> fails BadLine {
 
   spec (header, records) = (contents.header(text), contents.records(text))
   while rows.next() {
-    invariant rows.headings() == header
     invariant loans.size <= records.size and rows.remaining() == records[loans.size..]
     invariant rows.is_csv() == contents.is_csv(csv.without_bom(text, true))
-    invariant every i in 0..loans.size { records[i].size == header.size }
+
+    // Each record that has been passed gave the loan at its position.
     invariant every i, loan in loans { contents.is_loan(header, records[i], loan) }
 
     prove loans.size < records.size and rows.row() == records[loans.size]
-    prove if contents.is_good_loan_file(text) { contents.is_good_loan(header, rows.row()) }
     loans.push(Loan {
       id: rows.filled_text(id),
       borrower: rows.filled_text(borrower),

@@ -47,8 +47,7 @@ export fn plan_recalls(
 
   calendar = Calendar(input.read_holidays(holiday_file))
   var loans = List<Loan>()
-  for done, file in loan_files {
-    invariant input.read_loans.calls.size == done
+  for file in loan_files {
     invariant loans == input.read_loans.calls.flat_map(call => call.result else [])
     invariant loans.any(loan => not notice_days.has(loan.borrower)) == lacks_notice(notice_days)
 

@@ -18,6 +18,7 @@ pub data BadLine { line: Int, reason: Text }
 pub type Sheet { reader: csv.Reader, header: List<Text>, header_line: Int }
   claim is_plain(@reader)
 
+// The reader splits at commas, skips empty lines, and takes rows of any width.
 spec fn is_plain(reader: csv.Reader) -> Bool {
   reader.separator_byte() == ','
     and not reader.is_exact()
@@ -42,6 +43,7 @@ pub spec fn Sheet.is_csv(self) -> Bool { can_finish(@reader) }
 
 spec fn as_bytes(row: [Text]) -> List<List<u8>> { row.map(cell => cell.bytes) }
 
+// Where a column is in a sheet. The name is kept for messages.
 pub type Column { pub readonly name: Text, index: Size }
 
 pub spec fn Column.is_in(self, headings: [List<u8>]) -> Bool {
@@ -129,7 +131,7 @@ fn next_filled_row(edit reader: csv.Reader) -> Bool fails BadLine {
   }
 }
 
-// The rest read one cell of the current row.
+// The functions below read one cell of the current row, which their callers have to prove is there.
 pub spec fn Sheet.has_cell(self, column: Column) -> Bool {
   column.is_in(@headings()) and @row().size == @headings().size
 }
