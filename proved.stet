@@ -46,12 +46,7 @@ pub proof fn listed_holiday_is_closed(text: Str, holidays: [Date], row: Size, da
     not calendar.is_business_day(time.epoch_day(date))
   }
 
-  // That row's holiday is written the same way as `date`, and no two dates are. The prover can
-  // find this by itself, but takes four times as long.
-  prove contents.spells_date(time.date_text(date), holidays[row])
-
-  time.date_text_round_trip(holidays[row], time.date_text(date))
-  time.date_text_round_trip(date, time.date_text(date))
+  // That row's holiday is written the same way as `date`, and no two dates are.
   prove time.date_text(holidays[row]) == time.date_text(date)
-  prove holidays[row] == date
+  prove holidays[row] == date by { time.date_texts_sort_by_date(holidays[row], date) }
 }
