@@ -12,7 +12,7 @@
 2. If I waited one more day, they wouldn't be.
 3. A weekend or a holiday never counts as a business day, and is never my recall day.
 4. I'm never given a date in the past. A loan is too late exactly when no recall from today on would settle in time.
-5. Every loan gets an answer, and the urgent list has exactly those that are due today or too late.
+5. Every loan in every file gets an answer, and the urgent list has exactly those that are due today or too late.
 6. Nothing is guessed or skipped. If a file or a row can't be read, or a borrower has no notice period, I get an error that says where, and no report.
 
 ## Other rules
@@ -21,8 +21,8 @@
 - If the record date isn't a business day, shares have to settle by the last one before it. If it has passed, every loan is too late.
 - A borrower's name has to match its notice period's exactly, including case. Notice periods that no loan uses are ignored.
 - Every row is a loan, even if its id repeats or it has 0 shares. So a file that's given twice is reported twice.
-- `loan_id` and `borrower` can't be blank. `shares` and `settlement_days` are whole numbers from 0 up.
-- A count may be written as `5.0`, but not as `5.000`, which could mean five thousand. A holiday may have midnight after it, as in `2027-01-18 00:00:00`, but no other time.
+- `loan_id` and `borrower` can't be blank, and invisible characters count as blank. `shares` and `settlement_days` are whole numbers from 0 up.
+- A count may be written as `5.0` or `1e+05`, but not as `5.000`, which could mean five thousand. A holiday may have midnight after it, as in `2027-01-18 00:00:00`, but no other time.
 - Column names ignore case. A column that's used can be there only once, and the others may repeat.
 - Spaces and tabs around a cell's text are ignored, and so is a byte-order mark.
 - A row whose cells are all blank is ignored, however many it has, and even above the header. Any other row has to have as many cells as the header.

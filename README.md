@@ -53,7 +53,7 @@ fn main() -> Result<(), Box<dyn std::error::Error>> {
 
 ## The files
 
-Both are UTF-8 CSV with a header. Columns are found by name, and any others are ignored.
+Both are UTF-8 CSV with a header. Columns are found by name, and any others are ignored. So are blank rows.
 
 | File | Columns |
 |-|-|
@@ -62,13 +62,27 @@ Both are UTF-8 CSV with a header. Columns are found by name, and any others are 
 
 ## What's proved
 
-For the loans and holidays that were read, and any dates and periods:
+For any files, dates and periods:
 
+- The report has one loan for each row of each loan file, in order, with that row's values. Only the header and blank rows are left out.
+- The holidays are the dates on the calendar's rows, however many there are. None is lost or added.
 - A recall on the day that's given settles by the record date, and one on any later day wouldn't. A recall that's sent on a weekend or a holiday counts from the next business day.
 - Weekends and holidays never count as business days, and are never given as the recall day.
 - No date in the past is given. A loan is too late exactly when no recall from today on would settle in time.
 - The urgent list has exactly the loans that are due today or too late.
-- The planning step answers for each loan that it's handed, in order, and refuses only when a borrower has no notice period.
-- The library changes no file.
+- There's no report if a file can't be read, isn't valid CSV, lacks a column or has a needed one twice, or has a row of the wrong width. Nor is there if a count isn't one, a holiday doesn't begin with a date, or a borrower has no notice period.
+- If none of that is wrong, no id or borrower is blank, counts are in digits and dates are YYYY-MM-DD, there is a report.
+- `parse_date` reads exactly the real dates that are written as YYYY-MM-DD.
+- The library changes no file, and doesn't panic unless it runs out of memory or stack.
 
-Reading the CSV files, handing all of their loans to the planning step, and the Rust caller are only tested. The tests also compare deadlines with a plain count forward from every day. Dates and notice periods from Rust are checked on every call.
+The proofs start from the text that each read of a file returned, and end at the report. They rely on the claims of Stet's own packages, such as how `csv` splits text into cells. contents.stet says what a file's text is taken to mean.
+
+Only tested:
+
+- Which counts are accepted other than plain digits, such as `5.0`, and what they mean. Likewise what may follow a holiday's date, such as `00:00:00`.
+- Which error you get, and the file, line and words in it.
+- The words that a deadline prints as, the Rust crate around the library, and the portfolio program.
+
+The tests also compare whole reports with a plain count forward from every day, and run a million loans, a thousand files and a million holiday rows from Rust.
+
+Dates and notice periods from Rust are checked on every call. Nothing checks that the calendar lists every holiday.
