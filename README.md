@@ -64,14 +64,14 @@ Both are UTF-8 CSV with a header. Columns are found by name, and any others are 
 
 For any files, dates and periods:
 
-- The report has one loan for each row of each loan file, in order, with that row's values. Only the header and blank rows are left out.
+- The report has one loan for each row of each loan file, in order, with that row's text, and its counts where they're plain digits. Only the header and blank rows are left out.
 - The holidays are the dates on the calendar's rows, however many there are. None is lost or added.
 - A recall on the day that's given settles by the record date, and one on any later day wouldn't. A recall that's sent on a weekend or a holiday counts from the next business day.
 - Weekends and holidays never count as business days, and are never given as the recall day.
 - No date in the past is given. A loan is too late exactly when no recall from today on would settle in time.
 - The urgent list has exactly the loans that are due today or too late.
-- There's no report if a file can't be read, isn't valid CSV, lacks a column or has a needed one twice, or has a row of the wrong width. Nor is there if a count isn't one, a holiday doesn't begin with a date, or a borrower has no notice period.
-- If none of that is wrong, no id or borrower is blank, counts are in digits and dates are YYYY-MM-DD, there is a report.
+- There's no report if a file can't be read, isn't valid CSV, lacks a column or has a needed one twice, or has a row of the wrong width. Nor is there if a holiday doesn't begin with a date, or a borrower has no notice period.
+- If none of that is wrong, no id or borrower is blank, counts are in digits (up to 2^56) and dates are YYYY-MM-DD, there is a report.
 - `parse_date` reads exactly the real dates that are written as YYYY-MM-DD.
 - The library changes no file, and doesn't panic unless it runs out of memory or stack.
 
@@ -79,7 +79,7 @@ The proofs start from the text that each read of a file returned, and end at the
 
 Only tested:
 
-- Which counts are accepted other than plain digits, such as `5.0`, and what they mean. Likewise what may follow a holiday's date, such as `00:00:00`.
+- Counts that aren't plain digits, or that overflow 64 bits: `5.0` is read as 5, and `T+1` is refused. Likewise what may follow a holiday's date, such as `00:00:00`.
 - Which error you get, and the file, line and words in it.
 - The words that a deadline prints as, the Rust crate around the library, and the portfolio program.
 

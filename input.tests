@@ -139,7 +139,7 @@ data Day { date: Date }
 Day is csv.Csv
 
 test "a count is read as the csv package reads it" {
-  cell = each("", " ", "+", "-")
+  cell = each("", " ", "+", "-", "\u{feff}")
     + each("", "0", "5", "007", "1234", "72057594037927937")
     + each(
       "",
@@ -203,6 +203,14 @@ test "a name of invisible characters is blank too" {
     == "loans.csv, line 2: loan_id: can't be blank"
   expect loan_error("{loan_header}\nL1,{blank},ACME,5,1\n")
     == "loans.csv, line 2: borrower: can't be blank"
+}
+
+test "a cell with a comma, a quote or a line break isn't read in part" {
+  rest = each(",0", ",", "\"\"", "\n", "\n6", "\r\n")
+  expect loan_error("{loan_header}\nL1,Ash,ACME,\"5{rest}\",1\n")
+    == "loans.csv, line 2: shares: must be a whole number"
+  expect holiday_error("date\n\"2027-01-18{rest}\"\n")
+    == "holidays.csv, line 2: date: must be a date, such as 2026-01-02"
 }
 
 test "a number that isn't a count is refused" {

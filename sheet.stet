@@ -6,7 +6,6 @@
 must only panic explicitly
 
 import csv
-import scalars
 import system
 import time { Date }
 import ./contents
@@ -157,7 +156,6 @@ pub fn Sheet.filled_text(self, column: Column) -> Str fails BadLine {
   cell
 }
 
-// `scalars` also reads what other programs write for a count or a date, such as 5.0.
 pub fn Sheet.count(self, column: Column) -> Size fails BadLine {
   proved require @has_cell(column)
   claim if contents.is_count(@cell(column)) { succeeds }
@@ -168,7 +166,9 @@ pub fn Sheet.count(self, column: Column) -> Size fails BadLine {
     fail @bad_cell(column, "is empty, but must be a whole number")
   }
 
-  number = scalars.int(cell) else fail @bad_cell(column, "must be a whole number")
+  number = cell.to_int()
+    else decode_cell<NumberCell>(cell)?.number
+    else fail @bad_cell(column, "must be a whole number")
   Size.of(number) else fail @bad_cell(column, "must be at least 0, and not too large")
 }
 
@@ -177,7 +177,29 @@ pub fn Sheet.date(self, column: Column) -> Date fails BadLine {
   claim if time.parsed_date(@cell(column)) is not none { succeeds }
   claim if succeeds { contents.spells_date(@cell(column), result) }
 
-  scalars.date(@text(column)) else fail @bad_cell(column, "must be a date, such as 2026-01-02")
+  cell = @text(column)
+  if Date.parse(cell.first_bytes(10)) is some(date)
+      and (cell.size == 10 or decode_cell<DateCell>(cell)?.date == date) {
+    return date
+  }
+
+  fail @bad_cell(column, "must be a date, such as 2026-01-02")
+}
+
+data NumberCell { number: Int }
+NumberCell is csv.Csv
+data DateCell { date: Date }
+DateCell is csv.Csv
+
+// Reads what other programs write for a number or a date, such as 5.0 or 2027-01-18 00:00:00. The
+// csv package knows those spellings, but only decodes whole rows, so this makes a row of one cell.
+fn decode_cell<Cell: csv.Csv + Owned>(cell: Str) -> Cell? {
+  var line = ""
+  csv.add_exact_row(edit line, [cell], ',')
+  var reader = csv.reader(line, ',')
+  has_row = reader.next() catch _ { return none }
+  if not has_row { return none }
+  reader.decode<Cell>() catch _ { none }
 }
 
 fn Sheet.bad_cell(self, column: Column, problem: Str) -> BadLine {
