@@ -1,13 +1,35 @@
 //! Runs the portfolio program on the sample files.
 
+use std::ffi::OsStr;
+use std::os::fd::OwnedFd;
+use std::os::unix::ffi::OsStrExt;
+use std::os::unix::net::UnixStream;
 use std::process::{Command, Output};
 
-fn portfolio(args: &str) -> Output {
-    Command::new(env!("CARGO_BIN_EXE_portfolio"))
+fn command(args: &str) -> Command {
+    let mut command = Command::new(env!("CARGO_BIN_EXE_portfolio"));
+    command
         .current_dir(concat!(env!("CARGO_MANIFEST_DIR"), "/../../sample"))
-        .args(args.split_whitespace())
-        .output()
-        .unwrap()
+        .args(args.split_whitespace());
+    command
+}
+
+fn portfolio(args: &str) -> Output {
+    command(args).output().unwrap()
+}
+
+fn assert_fails(output: Output, message: &str) {
+    let printed = String::from_utf8(output.stderr).unwrap();
+    assert_eq!(printed, format!("portfolio: {message}\n"));
+    assert_eq!(output.status.code(), Some(1));
+    assert!(output.stdout.is_empty());
+}
+
+/// Every write to this fails, as it does to a pipe whose reader has gone.
+fn closed_stream() -> OwnedFd {
+    let (stream, _) = UnixStream::pair().unwrap();
+    stream.shutdown(std::net::Shutdown::Write).unwrap();
+    stream.into()
 }
 
 #[test]
@@ -80,10 +102,29 @@ fn a_mistake_prints_a_message_and_no_report() {
              [--notice BORROWER=DAYS]... LOAN_FILE...",
         ),
     ] {
-        let output = portfolio(&format!("2027-01-13 {args}"));
-        assert_eq!(output.status.code(), Some(1));
-        assert!(output.stdout.is_empty());
-        let printed = String::from_utf8(output.stderr).unwrap();
-        assert_eq!(printed, format!("portfolio: {message}\n"));
+        assert_fails(portfolio(&format!("2027-01-13 {args}")), message);
     }
+}
+
+#[test]
+fn a_report_that_cannot_be_written_is_an_error() {
+    let output = command("2027-01-13 2027-01-20 holidays.csv --notice Elm=3 loans-west.csv")
+        .stdout(closed_stream())
+        .output();
+    let message = "can't write the report: Broken pipe (os error 32)";
+    assert_fails(output.unwrap(), message);
+}
+
+#[test]
+fn an_error_that_cannot_be_written_still_exits_with_1() {
+    let output = command("").stderr(closed_stream()).output();
+    assert_eq!(output.unwrap().status.code(), Some(1));
+}
+
+#[test]
+fn an_argument_that_is_not_utf8_is_an_error() {
+    let output = command("2027-01-13 2027-01-20 holidays.csv")
+        .arg(OsStr::from_bytes(b"caf\xe9.csv"))
+        .output();
+    assert_fails(output.unwrap(), r#""caf\xE9.csv" isn't UTF-8"#);
 }
