@@ -2,9 +2,11 @@
 
 use std::collections::BTreeMap;
 use std::error::Error;
+use std::ffi::OsString;
+use std::io::{self, BufWriter, Write};
 use std::process::ExitCode;
 
-use stet_recall::{parse_date, plan_recalls, stet, Recall, TimeDate};
+use stet_recall::{parse_date, plan_recalls, stet, Recall, Report, TimeDate};
 
 const USAGE: &str =
     "usage: portfolio TODAY RECORD_DATE HOLIDAY_FILE [--notice BORROWER=DAYS]... LOAN_FILE...";
@@ -15,6 +17,11 @@ struct Options {
     holiday_file: String,
     notice_days: BTreeMap<String, usize>,
     loan_files: Vec<String>,
+}
+
+fn read_arg(arg: OsString) -> Result<String, String> {
+    arg.into_string()
+        .map_err(|arg| format!("{arg:?} isn't UTF-8"))
 }
 
 fn read_date(text: &str) -> Result<TimeDate, Box<dyn Error>> {
@@ -58,18 +65,28 @@ fn read_options(args: &[String]) -> Result<Options, Box<dyn Error>> {
     })
 }
 
-fn print_recalls(title: &str, recalls: &[Recall]) {
-    println!("{title} ({}):", recalls.len());
+fn write_recalls(out: &mut impl Write, title: &str, recalls: &[Recall]) -> io::Result<()> {
+    writeln!(out, "{title} ({}):", recalls.len())?;
     for Recall { loan, deadline } in recalls {
-        println!(
+        writeln!(
+            out,
             "  {}, {} {} with {}: {deadline}",
             loan.id, loan.shares, loan.security, loan.borrower
-        );
+        )?;
     }
+    Ok(())
 }
 
-async fn run(args: &[String]) -> Result<(), Box<dyn Error>> {
-    let options = read_options(args)?;
+fn print_report(report: &Report) -> io::Result<()> {
+    let mut out = BufWriter::new(io::stdout().lock());
+    write_recalls(&mut out, "All loans", &report.recalls)?;
+    write_recalls(&mut out, "Due today or too late", &report.urgent)?;
+    out.flush()
+}
+
+async fn run() -> Result<(), Box<dyn Error>> {
+    let args: Result<Vec<_>, _> = std::env::args_os().skip(1).map(read_arg).collect();
+    let options = read_options(&args?)?;
     let report = plan_recalls(
         &options.loan_files,
         &options.holiday_file,
@@ -79,17 +96,16 @@ async fn run(args: &[String]) -> Result<(), Box<dyn Error>> {
     )
     .await?;
 
-    print_recalls("All loans", &report.recalls);
-    print_recalls("Due today or too late", &report.urgent);
+    print_report(&report).map_err(|error| format!("can't write the report: {error}"))?;
     Ok(())
 }
 
 fn main() -> ExitCode {
-    let args: Vec<String> = std::env::args().skip(1).collect();
-    match stet::block_on(run(&args)) {
+    match stet::block_on(run()) {
         Ok(()) => ExitCode::SUCCESS,
         Err(error) => {
-            eprintln!("portfolio: {error}");
+            // If this can't be written either, the exit code still tells.
+            let _ = writeln!(io::stderr(), "portfolio: {error}");
             ExitCode::FAILURE
         }
     }
