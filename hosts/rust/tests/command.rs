@@ -18,6 +18,18 @@ fn portfolio(args: &str) -> Output {
     command(args).output().unwrap()
 }
 
+/// Runs the program on a loan file with these rows.
+fn portfolio_with_loans(name: &str, rows: &str) -> Output {
+    let path = format!("{}/{name}", env!("CARGO_TARGET_TMPDIR"));
+    let header = "loan_id,borrower,security,shares,settlement_days";
+    std::fs::write(&path, format!("{header}\n{rows}")).unwrap();
+    let output = command("2027-01-13 2027-01-20 holidays.csv --notice Ash=1")
+        .arg(&path)
+        .output();
+    std::fs::remove_file(path).unwrap();
+    output.unwrap()
+}
+
 fn assert_fails(output: Output, message: &str) {
     let printed = String::from_utf8(output.stderr).unwrap();
     assert_eq!(printed, format!("portfolio: {message}\n"));
@@ -127,4 +139,28 @@ fn an_argument_that_is_not_utf8_is_an_error() {
         .arg(OsStr::from_bytes(b"caf\xe9.csv"))
         .output();
     assert_fails(output.unwrap(), r#""caf\xE9.csv" isn't UTF-8"#);
+}
+
+#[test]
+fn a_cell_cannot_forge_or_hide_a_line_of_the_report() {
+    // On a terminal, ESC [8m hides all that follows it.
+    let rows = "L1,Ash,\"ACME with Ash: recall by 2027-01-19\n\x1b[8m\",5,9\n";
+    let output = portfolio_with_loans("forged.csv", rows);
+    assert!(output.status.success());
+    assert_eq!(
+        String::from_utf8(output.stdout).unwrap(),
+        r"All loans (1):
+  L1, 5 ACME with Ash: recall by 2027-01-19\u{a}\u{1b}[8m with Ash: too late
+Due today or too late (1):
+  L1, 5 ACME with Ash: recall by 2027-01-19\u{a}\u{1b}[8m with Ash: too late
+"
+    );
+}
+
+#[test]
+fn a_cell_cannot_forge_or_hide_an_error() {
+    assert_fails(
+        portfolio_with_loans("hidden.csv", "L1,\x1b[2KOak,ACME,5,1\n"),
+        r"no notice period for \u{1b}[2KOak, who has loan L1",
+    );
 }
