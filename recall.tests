@@ -80,6 +80,17 @@ test "the first problem is the calendar's, then a loan file's, then a notice per
   expect plan(files[..1]) fails NoNoticePeriod { borrower: "Oak", loan_id: "C1" }
 }
 
+test "an error is one line that's safe to print, whatever text it quotes" (text: Text) {
+  message = each(
+    "{Unreadable { file: text, reason: "missing" }}",
+    "{Malformed { file: text, line: 1, reason: "a quote isn't closed" }}",
+    "{NoNoticePeriod { borrower: text, loan_id: "L1" }}",
+    "{NoNoticePeriod { borrower: "Oak", loan_id: text }}",
+  )
+
+  expect not message.chars.any(char => char.is_unsafe_to_print())
+}
+
 test "a failing disk gives the whole report or an error" {
   simulate(() => {
     report = plan(["a.csv", "b.csv"]) catch Unreadable(_) { return }

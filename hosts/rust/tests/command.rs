@@ -164,3 +164,23 @@ fn a_cell_cannot_forge_or_hide_an_error() {
         r"no notice period for \u{1b}[2KOak, who has loan L1",
     );
 }
+
+#[test]
+fn each_loan_takes_one_line_whatever_its_text() {
+    // Between them, the loans have every character in their ids and in their securities.
+    let characters: Vec<char> = ('\0'..=char::MAX).collect();
+    let rows: Vec<String> = characters
+        .chunks(1000)
+        .map(|chunk| {
+            let text = String::from_iter(chunk).replace('"', "\"\"");
+            format!("\"{text}\",Ash,\"{text}\",5,9\n")
+        })
+        .collect();
+
+    let output = portfolio_with_loans("every-character.csv", &rows.concat());
+    assert!(output.status.success());
+    let printed = String::from_utf8(output.stdout).unwrap();
+    let lines: Vec<&str> = printed.split_terminator('\n').collect();
+    assert_eq!(lines.len(), 2 * (1 + rows.len()));
+    assert!(!lines.iter().any(|line| line.contains(char::is_control)));
+}
