@@ -40,7 +40,7 @@ fn main() -> Result<(), Box<dyn std::error::Error>> {
         let report =
             plan_recalls(&loan_files, holiday_file, &record_date, &notice_days, &today).await?;
         for recall in &report.urgent {
-            println!("{}: {}", recall.loan.id, recall.deadline); // E-102: too late
+            println!("{recall}"); // E-102, 5000 ACME with Elm: too late
         }
         Ok(())
     })
@@ -49,6 +49,7 @@ fn main() -> Result<(), Box<dyn std::error::Error>> {
 
 - `report.recalls` has every loan, in the files' order, and `report.urgent` has those that are due today or too late. A deadline is `TooLate`, `DueToday` or `DueOn(date)`.
 - The call fails with `Unreadable`, `Malformed` (with the file and line) or `NoNoticePeriod`. There's never a partial report.
+- A recall or an error prints as one line, with any line break or control character escaped, as in `\u{1b}`. Its fields keep the file's own text.
 - The future runs on any executor, but reading a file blocks the thread that polls it. A million loans take about 2 seconds and 600 MB, so give a large job a thread of its own.
 
 ## The files
@@ -81,7 +82,7 @@ Only tested:
 
 - Counts that aren't plain digits, or that overflow 64 bits: `5.0` is read as 5, and `T+1` is refused. Likewise what may follow a holiday's date, such as `00:00:00`.
 - Which error you get, and the file, line and words in it.
-- The words that a deadline prints as, the Rust crate around the library, and the portfolio program.
+- The words that a recall or a deadline prints as and what's escaped in them, the Rust crate around the library, and the portfolio program.
 
 The tests also compare whole reports with a plain count forward from every day, and run a million loans, a thousand files and a million holiday rows from Rust.
 

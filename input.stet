@@ -7,6 +7,7 @@ import io
 import system
 import time { Date }
 import ./contents
+import ./message { printable }
 import ./schedule { Loan }
 import ./sheet { BadLine, Sheet }
 
@@ -14,14 +15,14 @@ import ./sheet { BadLine, Sheet }
 pub data Unreadable { file: Text, reason: Text }
 
 Unreadable is Shown {
-  fn text(self) -> Text { "can't read {@file}: {@reason}" }
+  fn text(self) -> Text { "can't read {printable(@file)}: {@reason}" }
 }
 
 // A file's header or one of its rows is wrong. Lines are counted from 1.
 pub data Malformed { file: Text, line: Int, reason: Text }
 
 Malformed is Shown {
-  fn text(self) -> Text { "{@file}, line {@line}: {@reason}" }
+  fn text(self) -> Text { "{printable(@file)}, line {@line}: {@reason}" }
 }
 
 // Each reader returns all that its file holds, and refuses only a file that has something wrong.

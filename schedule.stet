@@ -5,6 +5,7 @@ must only panic explicitly
 import time { Date }
 import ./calendar { Calendar }
 import ./deadline { Deadline }
+import ./message { printable }
 
 pub type Name = Text where not it.is_blank(), "can't be blank"
 
@@ -21,6 +22,12 @@ pub data Loan {
 // A loan, and when it has to be recalled.
 pub data Recall { loan: Loan, deadline: Deadline }
 
+Recall is Shown {
+  fn text(self) -> Text {
+    printable("{@loan.id}, {@loan.shares} {@loan.security} with {@loan.borrower}: {@deadline}")
+  }
+}
+
 // When each loan has to be recalled for one record date.
 pub data Report {
   // One for each loan, in the order that the loans were given.
@@ -33,7 +40,9 @@ pub data Report {
 pub data NoNoticePeriod { borrower: Text, loan_id: Text }
 
 NoNoticePeriod is Shown {
-  fn text(self) -> Text { "no notice period for {@borrower}, who has loan {@loan_id}" }
+  fn text(self) -> Text {
+    printable("no notice period for {@borrower}, who has loan {@loan_id}")
+  }
 }
 
 pub fn plan(

@@ -60,6 +60,11 @@ test "a borrower with no notice period is refused" {
   ) fails NoNoticePeriod { borrower: "ash", loan_id: "L2" }
 }
 
+test "a recall prints as one line, with only what's unsafe escaped" {
+  recall = Recall { loan: loan("L\t1", "Frêne \"\u{202e}\"", 1), deadline: :too_late }
+  expect "{recall}" == `L\u{9}1, 100 ACME with Frêne "\u{202e}": too late`
+}
+
 type Offset = Int where 0 <= it <= 40
 type Period = Int where 0 <= it <= 8
 

@@ -67,12 +67,8 @@ fn read_options(args: &[String]) -> Result<Options, Box<dyn Error>> {
 
 fn write_recalls(out: &mut impl Write, title: &str, recalls: &[Recall]) -> io::Result<()> {
     writeln!(out, "{title} ({}):", recalls.len())?;
-    for Recall { loan, deadline } in recalls {
-        writeln!(
-            out,
-            "  {}, {} {} with {}: {deadline}",
-            loan.id, loan.shares, loan.security, loan.borrower
-        )?;
+    for recall in recalls {
+        writeln!(out, "  {recall}")?;
     }
     Ok(())
 }
