@@ -8,6 +8,7 @@ pub type Calendar { holidays: Set<Int> }
 
 // The holidays may come in any order, repeat, or fall on weekends.
 pub fn Calendar.new(holidays: [Date]) -> Calendar {
+  claim terminates
   claim every day: Int {
     result.is_holiday(day) == any holiday in holidays { time.epoch_day(holiday) == day }
   }

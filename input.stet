@@ -69,6 +69,7 @@ fn read_text(file: Str) -> Text fails Unreadable {
 }
 
 fn parse_holidays(text: Str) -> List<Date> fails BadLine {
+  claim terminates
   claim if succeeds { contents.has_holidays(text, result) }
   claim if contents.is_good_calendar(text) { succeeds }
 
@@ -92,6 +93,7 @@ fn parse_holidays(text: Str) -> List<Date> fails BadLine {
 }
 
 fn parse_loans(text: Str) -> List<Loan> fails BadLine {
+  claim terminates
   claim if succeeds { contents.has_loans(text, result) }
   claim if contents.is_good_loan_file(text) { succeeds }
 

@@ -20,6 +20,7 @@ export fn plan_recalls(
   notice_days: Map<Text, Size>,
   today: Date,
 ) waits -> Report fails Unreadable | Malformed | NoNoticePeriod {
+  claim never panics
   claim never uses files except [files.read]
   claim if succeeds {
     any input.read_holidays(file) returned holidays {
@@ -64,6 +65,7 @@ spec fn lacks_notice(notice_days: Map<Text, Size>) -> Bool {
 
 // Reads a date written as YYYY-MM-DD, as in the holiday calendar. Returns none for anything else.
 export fn parse_date(text: Str) -> Date? {
+  claim never panics
   claim result == time.parsed_date(text)
 
   Date.read(text)

@@ -52,6 +52,7 @@ pub fn plan(
   notice_days: Map<Text, Size>,
   today: Date,
 ) -> Report fails NoNoticePeriod {
+  claim terminates
   claim fails == loans.any(loan => not notice_days.has(loan.borrower))
   claim if succeeds {
     result.recalls.size == loans.size and every i, recall in result.recalls {
