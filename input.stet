@@ -60,8 +60,11 @@ pub fn read_loans(file: Str) -> List<Loan> fails Unreadable | Malformed {
   parse_loans(text) catch e { fail Malformed { file, line: e.line, reason: e.reason } }
 }
 
+// A read failed, and not for a limit of our own on the file's size.
 spec fn is_unreadable(file: Str) -> Bool {
-  any io.read_text(path, _) failed _ { path == system.any_path(file) }
+  any io.read_text(path, max_bytes) failed _ {
+    path == system.any_path(file) and max_bytes == system.no_limit
+  }
 }
 
 fn read_text(file: Str) -> Text fails Unreadable {

@@ -43,6 +43,7 @@ export fn plan_recalls(
   }
 
   // No problem is passed over, and nothing else is refused.
+  claim before input.read_holidays(file) { file == holiday_file }
   claim fails
     == (input.read_holidays failed _ or input.read_loans failed _ or lacks_notice(notice_days))
 
