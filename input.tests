@@ -176,6 +176,45 @@ test "a zero fraction and midnight are accepted, and what's ambiguous isn't" {
     == "holidays.csv, line 2: date: must be a date, such as 2026-01-02"
 }
 
+type Whole = Int where 0 <= it < 10_000_000
+type Places = Int where 1 <= it <= 9
+type Exponent = Int where 0 <= it <= 9
+
+// The tests above would share a mistake of the csv package's, so this one does its own arithmetic.
+test "a count with a point or an exponent is read exactly, or refused" (
+  whole: Whole,
+  fraction: Whole,
+  places: Places,
+  exponent: Exponent,
+) {
+  scale = 10.pow(places)
+  digits = each(0, fraction % scale)
+  (suffix, factor) = each(("", 1), ("e+0{exponent}", 10.pow(exponent)))
+  cell = "{whole}.{digits.zero_pad(places)}{suffix}"
+  loans = loans_in("{loan_header}\nL1,Ash,ACME,5,{cell}\n") catch e {
+    expect "{e}".starts_with("loans.csv, line 2: settlement_days: ")
+    expect cell != "{whole}.0"
+    return
+  }
+
+  expect i128(loans[0].settlement_days) * scale == (i128(whole) * scale + digits) * factor
+}
+
+test "a count in Excel's short form is refused, since it may have been rounded" {
+  expect loan_error("{loan_header}\nL1,Ash,ACME,{each("1.2E+07", "1.00638E+11")},1\n")
+    == "loans.csv, line 2: shares: must be a whole number"
+}
+
+test "a range of holidays isn't read as its first day" {
+  rest = each("-19", "-01-19", "/2027-01-19", " 2027-01-19", " to 2027-01-19", "..19", "+1")
+  expect holiday_error("date\n2027-01-18{rest}\n")
+    == "holidays.csv, line 2: date: must be a date, such as 2026-01-02"
+}
+
+test "a time zone doesn't move a holiday" {
+  expect holidays_in("date\n2027-01-18{each("Z", "+14:00", "-12:00")}\n") == [date("2027-01-18")]
+}
+
 test "a date is read as the csv package reads it" {
   cell = each("2027-01-18", " 2028-02-29", "2027-02-29", "2027-1-18")
     + each("", " ", "Z", "-05:00", "0", " 00:00:00", "T00:00:00.000", "T00:00:00Z", "T23:00:00")
@@ -197,7 +236,7 @@ test "a loan with a blank name is refused" {
     == "loans.csv, line 2: borrower: can't be blank"
 }
 
-test "a name of invisible characters is blank too" {
+test "a name of no-break or zero-width spaces is blank too" {
   blank = each("\u{a0}", "\u{200b}", "\"\n\"")
   expect loan_error("{loan_header}\n{blank},Ash,ACME,5,1\n")
     == "loans.csv, line 2: loan_id: can't be blank"
@@ -211,6 +250,13 @@ test "a cell with a comma, a quote or a line break isn't read in part" {
     == "loans.csv, line 2: shares: must be a whole number"
   expect holiday_error("date\n\"2027-01-18{rest}\"\n")
     == "holidays.csv, line 2: date: must be a date, such as 2026-01-02"
+}
+
+test "a space outside a cell's quotes is refused" {
+  expect loan_error("{loan_header}\nL1, \"Ash\",ACME,5,1\n")
+    == "loans.csv, line 2: an unquoted cell contains a quote"
+  expect loan_error("{loan_header}\nL1,\"Ash\" ,ACME,5,1\n")
+    == "loans.csv, line 2: there's text after a cell's closing quote"
 }
 
 test "a number that isn't a count is refused" {
