@@ -1,10 +1,11 @@
 # Notes
 
 ## Open questions
-- **Can the recall day be a weekend or a holiday?** We say no. A recall that's sent on such a day starts its notice on the next business day. So if Friday just makes it, Saturday doesn't, and the deadline is Friday. Counting from the Saturday itself would make it Sunday, which loses the vote if the borrower only takes the recall on Monday.
+- **Should a calendar say which dates it covers?** Today it doesn't, and any weekday that it leaves out is a business day, so a calendar that has run out can lose a vote. The sample's ends in February, and for a record date of 2027-06-01 it can give May 31, which is Memorial Day. The alternative is one more argument, the last date covered, and an error for a record date after it.
+- **Should a line break inside a cell be refused?** Today it's accepted, as CSV allows, since a note may have several lines. But two stray quotes in one column, such as ditto marks, then join the rows between them into one. Loans or holidays are lost with no error, and a loan can get a later row's settlement period. Refusing line breaks would stop that, and would refuse such notes too.
+- **Can the recall day be a weekend or a holiday?** We say no. A recall that's sent on such a day starts its notice on the next business day. So if Friday just makes it, Saturday doesn't, and the deadline is Friday. Counting from the Saturday itself would make it Sunday, which loses the vote if the borrower only takes the recall on Monday. The price is that on that Saturday the loan is called too late, though a borrower who counts Monday as the first day would still make it.
 - **Where does the settlement period come from?** SPEC.md doesn't list it among the arguments, so it's a column of the loan file, and can differ from loan to loan.
 - **Who says what today is?** The caller, as one more argument, since the date depends on the market's time zone. The library knows no cut-off time within the day.
-- **Should a calendar say which dates it covers?** Today it doesn't, and any weekday that it leaves out is a business day. So last year's calendar can give a deadline that's too late.
 - **Do the loan files hold only the security that's being voted?** We assume so. The record date is applied to every loan in them, whatever its security.
 
 ## Rules that must always hold
@@ -21,11 +22,13 @@
 - If the record date isn't a business day, shares have to settle by the last one before it. If it has passed, every loan is too late.
 - A borrower's name has to match its notice period's exactly, including case. Notice periods that no loan uses are ignored.
 - Every row is a loan, even if its id repeats or it has 0 shares. So a file that's given twice is reported twice.
-- `loan_id` and `borrower` can't be blank, and invisible characters count as blank. `shares` and `settlement_days` are whole numbers from 0 up.
-- A count may be written as `5.0` or `1e+05`, but not as `5.000`, which could mean five thousand. A holiday may have midnight after it, as in `2027-01-18 00:00:00`, but no other time.
+- `loan_id` and `borrower` can't be blank. Any Unicode space counts as blank, even one of zero width, but a direction mark or a soft hyphen doesn't. `shares` and `settlement_days` are whole numbers from 0 up.
+- A count may be written as `5.0` or `1e+05`, but not as `5.000`, which could mean five thousand, or as Excel's `1.2E+07`, which may have been rounded.
+- A holiday may have midnight after it, as in `2027-01-18 00:00:00`, but no other time. Or it may have a zone, as in `2027-01-18Z` or `2027-01-18-05:00`, which is ignored.
 - Column names ignore case. A column that's used can be there only once, and the others may repeat.
-- Spaces and tabs around a cell's text are ignored, and so is a byte-order mark.
+- Spaces and tabs around a cell's text are ignored, and so is a byte-order mark. But a space outside a cell's quotes is an error.
 - A row whose cells are all blank is ignored, however many it has, and even above the header. Any other row has to have as many cells as the header.
 - A file with only its header has no loans or holidays. An empty file, or a header that lacks a column, is an error.
 - Holidays may be in any order, repeat, or fall on a weekend. One on a weekend isn't moved to a weekday.
 - Only the first problem is reported: the calendar's, then each loan file's in order, then a missing notice period.
+- On any problem, even a report that can't be written, the portfolio program prints a message and exits with 1. Its arguments have to be UTF-8.

@@ -50,7 +50,7 @@ fn main() -> Result<(), Box<dyn std::error::Error>> {
 - `report.recalls` has every loan, in the files' order, and `report.urgent` has those that are due today or too late. A deadline is `TooLate`, `DueToday` or `DueOn(date)`.
 - The call fails with `Unreadable`, `Malformed` (with the file and line) or `NoNoticePeriod`. There's never a partial report.
 - A recall or an error prints as one line, with any line break or control character escaped, as in `\u{1b}`. Its fields keep the file's own text.
-- The future runs on any executor, but reading a file blocks the thread that polls it. A million loans take about 2 seconds and 600 MB, so give a large job a thread of its own.
+- The future runs on any executor, but reading a file blocks the thread that polls it. A million loans take up to about 2 seconds and 800 MB, so give a large job a thread of its own.
 
 ## The files
 
@@ -72,18 +72,18 @@ For any files, dates and periods:
 - No date in the past is given. A loan is too late exactly when no recall from today on would settle in time.
 - The urgent list has exactly the loans that are due today or too late.
 - There's no report if a file can't be read, isn't valid CSV, lacks a column or has a needed one twice, or has a row of the wrong width. Nor is there if a holiday doesn't begin with a date, or a borrower has no notice period.
-- If none of that is wrong, no id or borrower is blank, counts are in digits (up to 2^56) and dates are YYYY-MM-DD, there is a report.
+- If none of that is wrong, no id or borrower is blank, counts are in digits (up to 2^56) and dates are YYYY-MM-DD, there is a report, however large the files are. Once they're read, the work on them always ends.
 - `parse_date` reads exactly the real dates that are written as YYYY-MM-DD.
-- The library changes no file, and doesn't panic unless it runs out of memory or stack.
+- `plan_recalls` changes no file. Neither it nor `parse_date` panics, unless memory or stack runs out.
 
 The proofs start from the text that each read of a file returned, and end at the report. They rely on the claims of Stet's own packages, such as how `csv` splits text into cells. contents.stet says what a file's text is taken to mean.
 
 Only tested:
 
-- Counts that aren't plain digits, or that overflow 64 bits: `5.0` is read as 5, and `T+1` is refused. Likewise what may follow a holiday's date, such as `00:00:00`.
+- Counts that aren't plain digits, or that are 2^63 or more: `5.0` is read as 5, and `T+1` is refused. Likewise what may follow a holiday's date, such as `00:00:00`.
 - Which error you get, and the file, line and words in it.
 - The words that a recall or a deadline prints as and what's escaped in them, the Rust crate around the library, and the portfolio program.
 
 The tests also compare whole reports with a plain count forward from every day, and run a million loans, a thousand files and a million holiday rows from Rust.
 
-Dates and notice periods from Rust are checked on every call. Nothing checks that the calendar lists every holiday.
+Dates and notice periods from Rust are checked on every call. Nothing checks that the calendar lists every holiday, or that a pair of stray quotes hasn't joined several rows into one.
