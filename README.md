@@ -72,7 +72,8 @@ For any files, dates and periods:
 - No date in the past is given. A loan is too late exactly when no recall from today on would settle in time.
 - The urgent list has exactly the loans that are due today or too late.
 - There's no report if a file can't be read, isn't valid CSV, lacks a column or has a needed one twice, or has a row of the wrong width. Nor is there if a holiday doesn't begin with a date, or a borrower has no notice period.
-- If none of that is wrong, no id or borrower is blank, counts are in digits (up to 2^56) and dates are YYYY-MM-DD, there is a report, however large the files are. Once they're read, the work on them always ends.
+- If none of that is wrong, no id or borrower is blank, counts are in digits (up to 2^56) and dates are YYYY-MM-DD, there is a report, however large the files are.
+- Parsing a file's text and working out the deadlines never hang.
 - `parse_date` reads exactly the real dates that are written as YYYY-MM-DD.
 - `plan_recalls` changes no file. Neither it nor `parse_date` panics, unless memory or stack runs out.
 
