@@ -3,10 +3,6 @@
 ## Open questions
 - **Should a calendar say which dates it covers?** Today it doesn't, and any weekday that it leaves out is a business day, so a calendar that has run out can lose a vote. The sample's ends in February, and for a record date of 2027-06-01 it can give May 31, which is Memorial Day. The alternative is one more argument, the last date covered, and an error for a record date after it.
 - **Should a line break inside a cell be refused?** Today it's accepted, as CSV allows, since a note may have several lines. But two stray quotes in one column, such as ditto marks, then join the rows between them into one. Loans or holidays are lost with no error, and a loan can get a later row's settlement period. Refusing line breaks would stop that, and would refuse such notes too.
-- **Can the recall day be a weekend or a holiday?** We say no. A recall that's sent on such a day starts its notice on the next business day. So if Friday just makes it, Saturday doesn't, and the deadline is Friday. Counting from the Saturday itself would make it Sunday, which loses the vote if the borrower only takes the recall on Monday. The price is that on that Saturday the loan is called too late, though a borrower who counts Monday as the first day would still make it.
-- **Where does the settlement period come from?** SPEC.md doesn't list it among the arguments, so it's a column of the loan file, and can differ from loan to loan.
-- **Who says what today is?** The caller, as one more argument, since the date depends on the market's time zone. The library knows no cut-off time within the day.
-- **Do the loan files hold only the security that's being voted?** We assume so. The record date is applied to every loan in them, whatever its security.
 
 ## Rules that must always hold
 1. If I recall on the day that I'm given, my shares are back by the record date.
@@ -18,6 +14,10 @@
 
 ## Other rules
 - The weekend is Saturday and Sunday, and one calendar serves for both notice and settlement.
+- A recall that's sent on a weekend or a holiday counts from the next business day. So if Friday just makes it, the loan is too late on Saturday.
+- The settlement period is a column of the loan file, and can differ from loan to loan.
+- The caller says what today is, and there's no cut-off time within the day.
+- The call's record date applies to every loan in its files, whatever its security.
 - Either period may be 0. The recall day itself isn't one of the days counted.
 - If the record date isn't a business day, shares have to settle by the last one before it. If it has passed, every loan is too late.
 - A borrower's name has to match its notice period's exactly, including case. Notice periods that no loan uses are ignored.
