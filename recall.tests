@@ -117,6 +117,66 @@ fn write_calendar(holidays: [Date]) {
   Fs.files["holidays.csv"] = copy ("date\n" + holidays.map(day => "{day}").join("\n")).bytes
 }
 
+// The deadline of one loan that takes a day to settle, or else the error.
+fn answer(holidays: [Str], today: Str, record_date: Str, notice: Size = 1) -> Text {
+  write_calendar(holidays.map(holiday => date(holiday)))
+  notice_days = Map<Text, Size>.of_pairs([("Elm", notice)])
+  report = plan_recalls(
+    ["b.csv"],
+    "holidays.csv",
+    date(record_date),
+    notice_days,
+    date(today),
+  ) catch e {
+    return "{e}"
+  }
+
+  "{report.recalls[0].deadline}"
+}
+
+const sample: List<Str> = ["2027-01-01", "2027-01-18", "2027-02-15"]
+
+test "a calendar that has run out is refused, before any loan file is looked at" {
+  match each(0..4) {
+    0 => {}
+    1 => Fs.files["b.csv"] = copy header.bytes
+    2 => Fs.files["b.csv"] = copy "no loans here".bytes
+    else => _ = Fs.files.swap_remove("b.csv")
+  }
+
+  expect answer(["2026-11-26", "2026-12-25"], "2027-01-07", "2027-01-20")
+    == "holidays.csv covers 2026-11-26 to 2026-12-25, but has to cover 2027-01-07 to 2027-01-20"
+}
+
+test "a calendar covers its first and last dates, and no day beyond them" {
+  expect answer(sample, "2027-01-01", "2027-02-15") == "recall by 2027-02-10"
+  (today, record_date) = each(("2026-12-31", "2027-02-15"), ("2027-01-01", "2027-02-16"))
+  expect answer(sample, today, record_date)
+    == "holidays.csv covers 2027-01-01 to 2027-02-15, but has to cover {today} to {record_date}"
+}
+
+test "a weekend on any row extends a calendar" {
+  expect answer(["2027-02-27"] + sample, "2027-01-07", "2027-02-16") == "recall by 2027-02-11"
+}
+
+test "Memorial Day isn't given as a recall day" {
+  expect answer(sample, "2027-05-20", "2027-06-01", notice: 0)
+    == "holidays.csv covers 2027-01-01 to 2027-02-15, but has to cover 2027-05-20 to 2027-06-01"
+  expect answer(sample + ["2027-05-31", "2027-07-05"], "2027-05-20", "2027-06-01", notice: 0)
+    == "recall by 2027-05-28"
+}
+
+test "a calendar with no dates only serves once the record date has passed" {
+  expect answer([], "2027-01-20", "2027-01-20")
+    == "holidays.csv lists no dates, but has to cover 2027-01-20 to 2027-01-20"
+  expect answer([], "2027-01-21", "2027-01-20") == "too late"
+}
+
+test "a calendar's bad row comes before the days that it doesn't cover" {
+  Fs.files["holidays.csv"] = copy "date\n2026-12-25\nsoon\n".bytes
+  expect plan(["a.csv"]) fails Malformed { file: "holidays.csv", line: 3, .. }
+}
+
 type Offset = Int where 0 <= it <= 30
 type Period = Int where 0 <= it <= 5
 type Borrower = ash | elm
