@@ -27,6 +27,16 @@ pub spec fn Calendar.is_business_day(self, day: Int) -> Bool {
   not is_weekend(day) and not @is_holiday(day)
 }
 
+// A calendar only speaks for the days from the earliest date that it lists to the latest.
+pub spec fn covers_day(holidays: [Date], day: Int) -> Bool {
+  holidays.any(holiday => time.epoch_day(holiday) <= day)
+    and holidays.any(holiday => time.epoch_day(holiday) >= day)
+}
+
+pub spec fn covers(holidays: [Date], today: Date, record_date: Date) -> Bool {
+  every day in time.epoch_day(today)..time.epoch_day(record_date) + 1 { covers_day(holidays, day) }
+}
+
 // Whether a recall that's sent on `day`, and takes `lead` business days, lands on or before
 // `record_day`. If `day` isn't a business day, the count starts from the next one that is.
 pub spec fn Calendar.settles_in_time(self, day: Int, lead: Int, record_day: Int) -> Bool {

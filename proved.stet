@@ -20,6 +20,52 @@ pub proof fn date_can_be_used(
   claim date.weekday() <= 5 and not holidays.has(date)
 }
 
+// A holiday before the calendar's first date or after its last can't cost a vote. So long as the
+// calendar is right in between, a deadline is right for the `market` as it really is.
+pub proof fn holidays_beyond_the_calendar_are_harmless(
+  answer: Deadline,
+  holidays: [Date],
+  market: Calendar,
+  lead: Size,
+  today: Date,
+  record_date: Date,
+) {
+  spec (from, to) = (time.epoch_day(today), time.epoch_day(record_date))
+
+  require calendar.covers(holidays, today, record_date)
+  require answer.is_right(Calendar(holidays), lead, from, to)
+  require every day: Int {
+    if calendar.covers_day(holidays, day) {
+      market.is_holiday(day) == Calendar(holidays).is_holiday(day)
+    }
+  }
+
+  claim answer.is_right(market, lead, from, to)
+
+  prove every day: Int {
+    if day >= from {
+      market.settles_in_time(day, lead, to) == Calendar(holidays).settles_in_time(day, lead, to)
+    }
+  } by {
+    if day >= from {
+      other_days_are_ignored(market, Calendar(holidays), day, lead, to)
+    }
+  }
+}
+
+// Only the days from a recall to the record date decide whether it settles in time.
+proof fn other_days_are_ignored(a: Calendar, b: Calendar, day: Int, lead: Int, record_day: Int) {
+  require every each in day..record_day + 1 { a.is_holiday(each) == b.is_holiday(each) }
+  decreases max(record_day + 1 - day, 0)
+
+  claim a.settles_in_time(day, lead, record_day) == b.settles_in_time(day, lead, record_day)
+
+  if day <= record_day {
+    other_days_are_ignored(a, b, day + 1, lead, record_day)
+    other_days_are_ignored(a, b, day + 1, lead - 1, record_day)
+  }
+}
+
 // The borrower is never short of time. A recall counts as settling in time exactly when the days
 // from it to the record date hold a business day to send it on, and `lead` more.
 pub proof fn borrower_has_every_day(calendar: Calendar, day: Int, lead: Size, record_day: Int) {

@@ -24,9 +24,11 @@ export fn plan_recalls(
   claim never uses files except [files.read]
   claim if succeeds {
     any input.read_holidays(file) returned holidays {
-      file == holiday_file and every recall in result.recalls {
-        schedule.is_right(recall, Calendar(holidays), record_date, notice_days, today)
-      }
+      file == holiday_file
+        and calendar.covers(holidays, today, record_date)
+        and every recall in result.recalls {
+          schedule.is_right(recall, Calendar(holidays), record_date, notice_days, today)
+        }
     }
   }
 
@@ -47,7 +49,7 @@ export fn plan_recalls(
   claim fails
     == (input.read_holidays failed _ or input.read_loans failed _ or lacks_notice(notice_days))
 
-  calendar = Calendar(input.read_holidays(holiday_file))
+  holidays = input.read_holidays(holiday_file)
   var loans = List<Loan>()
   for file in loan_files {
     invariant loans == input.read_loans.calls.flat_map(call => call.result else [])
@@ -56,7 +58,7 @@ export fn plan_recalls(
     loans.append(input.read_loans(file))
   }
 
-  schedule.plan(loans, calendar, record_date, notice_days, today)
+  schedule.plan(loans, Calendar(holidays), record_date, notice_days, today)
 }
 
 // Whether a loan that has been read has a borrower with no notice period.
