@@ -1,7 +1,6 @@
 # Notes
 
 ## Open questions
-- **Should a calendar say which dates it covers?** Today it doesn't, and any weekday that it leaves out is a business day, so a calendar that has run out can lose a vote. The sample's ends in February, and for a record date of 2027-06-01 it can give May 31, which is Memorial Day. The alternative is one more argument, the last date covered, and an error for a record date after it.
 - **Should a line break inside a cell be refused?** Today it's accepted, as CSV allows, since a note may have several lines. But two stray quotes in one column, such as ditto marks, then join the rows between them into one. Loans or holidays are lost with no error, and a loan can get a later row's settlement period. Refusing line breaks would stop that, and would refuse such notes too.
 
 ## Rules that must always hold
@@ -11,6 +10,7 @@
 4. I'm never given a date in the past. A loan is too late exactly when no recall from today on would settle in time.
 5. Every loan in every file gets an answer, and the urgent list has exactly those that are due today or too late.
 6. Nothing is guessed or skipped. If a file or a row can't be read, or a borrower has no notice period, I get an error that says where, and no report.
+7. I'm never told to recall, today or later, unless the calendar covers every day from today to the record date.
 
 ## Other rules
 - The weekend is Saturday and Sunday, and one calendar serves for both notice and settlement.
@@ -28,7 +28,7 @@
 - Column names ignore case. A column that's used can be there only once, and the others may repeat.
 - Spaces and tabs around a cell's text are ignored, and so is a byte-order mark. But a space outside a cell's quotes is an error.
 - A row whose cells are all blank is ignored, however many it has, and even above the header. Any other row has to have as many cells as the header.
-- A file with only its header has no loans or holidays. An empty file, or a header that lacks a column, is an error.
+- A file with only its header has no loans or dates. An empty file, or a header that lacks a column, is an error.
 - Holidays may be in any order, repeat, or fall on a weekend. One on a weekend isn't moved to a weekday.
-- Only the first problem is reported: the calendar's, then each loan file's in order, then a missing notice period.
+- Only the first problem is reported: a bad row in the calendar, then days that it doesn't cover, then each loan file's problem in order, then a missing notice period.
 - On any problem, even a report that can't be written, the portfolio program prints a message and exits with 1. Its arguments have to be UTF-8.

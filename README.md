@@ -48,7 +48,7 @@ fn main() -> Result<(), Box<dyn std::error::Error>> {
 ```
 
 - `report.recalls` has every loan, in the files' order, and `report.urgent` has those that are due today or too late. A deadline is `TooLate`, `DueToday` or `DueOn(date)`.
-- The call fails with `Unreadable`, `Malformed` (with the file and line) or `NoNoticePeriod`. There's never a partial report.
+- The call fails with `Unreadable`, `Malformed` (with the file and line), `DatesNotCovered` or `NoNoticePeriod`. There's never a partial report.
 - A recall or an error prints as one line, with any line break or control character escaped, as in `\u{1b}`. Its fields keep the file's own text.
 - The future runs on any executor, but reading a file blocks the thread that polls it. A million loans take up to about 2 seconds and 800 MB, so give a large job a thread of its own.
 
@@ -61,6 +61,18 @@ Both are UTF-8 CSV with a header. Columns are found by name, and any others are 
 | Loans | `loan_id`, `borrower`, `security`, `shares`, and `settlement_days` in business days |
 | Holidays | `date`, as YYYY-MM-DD. It has to list every holiday from today to the record date |
 
+### What a calendar covers
+
+A calendar covers the days from the earliest date that it lists to the latest, both included, whatever the order of its rows. One with no dates covers nothing.
+
+Unless it covers every day from today to the record date, the call fails with `DatesNotCovered`, even if there are no loans. That error has the `file`, the first and last dates that are `listed` in it, if any, and your `today` and `record_date`. If the record date is before today, no day needs covering, and every loan is too late.
+
+To vouch for days before your first holiday or after your last, list a Saturday or a Sunday. It counts for coverage, and changes no deadline. This row extends the sample calendar, which ends on February 15:
+
+    2027-02-27,No holidays are missing up to here
+
+**A holiday that's missing between the first and last dates can't be noticed.** It counts as a business day.
+
 ## What's proved
 
 For any files, dates and periods:
@@ -71,6 +83,7 @@ For any files, dates and periods:
 - Weekends and holidays never count as business days, and are never given as the recall day.
 - No date in the past is given. A loan is too late exactly when no recall from today on would settle in time.
 - The urgent list has exactly the loans that are due today or too late.
+- There's no report unless the calendar covers every day from today to the record date. So if it's right between its first and last dates, no holiday beyond them can make a deadline wrong.
 - There's no report if a file can't be read, isn't valid CSV, lacks a column or has a needed one twice, or has a row of the wrong width. Nor is there if a holiday doesn't begin with a date, or a borrower has no notice period.
 - If none of that is wrong, no id or borrower is blank, counts are in digits (up to 2^56) and dates are YYYY-MM-DD, there is a report, however large the files are.
 - Parsing a file's text and working out the deadlines never hang.
@@ -82,9 +95,9 @@ The proofs start from the text that each read of a file returned, and end at the
 Only tested:
 
 - Counts that aren't plain digits, or that are 2^63 or more: `5.0` is read as 5, and `T+1` is refused. Likewise what may follow a holiday's date, such as `00:00:00`.
-- Which error you get, and the file, line and words in it.
+- Which error you get, and the file, line, dates and words in it.
 - The words that a recall or a deadline prints as and what's escaped in them, the Rust crate around the library, and the portfolio program.
 
 The tests also compare whole reports with a plain count forward from every day, and run a million loans, a thousand files and a million holiday rows from Rust.
 
-Dates and notice periods from Rust are checked on every call. Nothing checks that the calendar lists every holiday, or that a pair of stray quotes hasn't joined several rows into one.
+Dates and notice periods from Rust are checked on every call. Nothing checks that the calendar lists every holiday between its first and last dates, or that a pair of stray quotes hasn't joined several rows into one.

@@ -22,6 +22,10 @@ pub fn counted_deadline(
   latest
 }
 
+pub fn is_covered(day: Date, holidays: [Date]) -> Bool {
+  holidays.any(holiday => holiday <= day) and holidays.any(holiday => holiday >= day)
+}
+
 fn business_days_after(from: Date, count: Int, holidays: [Date]) -> Date {
   var day = first_open_day(from, holidays)
   for _ in 0..count { day = first_open_day(next_day(day), holidays) }

@@ -3,7 +3,7 @@
 must only panic explicitly
 
 import time { Date }
-import ./calendar { Calendar }
+import ./calendar { Calendar, DatesNotCovered }
 import ./input { Malformed, Unreadable }
 import ./schedule { Loan, NoNoticePeriod, Report }
 
@@ -11,15 +11,16 @@ import ./schedule { Loan, NoNoticePeriod, Report }
 // that its shares settle by `record_date`.
 //
 // `notice_days` has each borrower's notice period in business days, and `today` is the date in the
-// market where the shares settle. The first problem that's found fails the whole call, since a
-// report that left a loan out would look complete.
+// market where the shares settle. The calendar has to cover every day from then to `record_date`,
+// and it covers those from the earliest date that it lists to the latest. The first problem that's
+// found fails the whole call, since a report that left a loan out would look complete.
 export fn plan_recalls(
   loan_files: [Text],
   holiday_file: Str,
   record_date: Date,
   notice_days: Map<Text, Size>,
   today: Date,
-) waits -> Report fails Unreadable | Malformed | NoNoticePeriod {
+) waits -> Report fails Unreadable | Malformed | DatesNotCovered | NoNoticePeriod {
   claim never panics
   claim never uses files except [files.read]
   claim if succeeds {
@@ -47,9 +48,14 @@ export fn plan_recalls(
   // No problem is passed over, and nothing else is refused.
   claim before input.read_holidays(file) { file == holiday_file }
   claim fails
-    == (input.read_holidays failed _ or input.read_loans failed _ or lacks_notice(notice_days))
+    == (input.read_holidays failed _
+      or lacks_coverage(today, record_date)
+      or input.read_loans failed _
+      or lacks_notice(notice_days))
 
   holidays = input.read_holidays(holiday_file)
+  calendar.check_coverage(holiday_file, holidays, today, record_date)
+
   var loans = List<Loan>()
   for file in loan_files {
     invariant loans == input.read_loans.calls.flat_map(call => call.result else [])
@@ -59,6 +65,11 @@ export fn plan_recalls(
   }
 
   schedule.plan(loans, Calendar(holidays), record_date, notice_days, today)
+}
+
+// Whether the calendar that has been read leaves a day uncovered.
+spec fn lacks_coverage(today: Date, record_date: Date) -> Bool {
+  any input.read_holidays returned holidays { not calendar.covers(holidays, today, record_date) }
 }
 
 // Whether a loan that has been read has a borrower with no notice period.

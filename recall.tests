@@ -1,12 +1,12 @@
 import system { FakeDisk }
 import ./helpers { date }
-import ./model { counted_deadline }
+import ./model { counted_deadline, is_covered }
 
 const header = "loan_id,borrower,security,shares,settlement_days"
 
 fn fund_disk() -> FakeDisk {
   var disk = FakeDisk.new()
-  disk.files["holidays.csv"] = copy "date\n2027-01-18\n".bytes
+  disk.files["holidays.csv"] = copy "date\n2027-01-01\n2027-01-18\n2027-02-15\n".bytes
   disk.files["a.csv"] = copy "{header}\nA1,Ash,ACME,100,1\nA2,Elm,ACME,200,2\n".bytes
   disk.files["b.csv"] = copy "{header}\nB1,Elm,ACME,300,1\n".bytes
   disk
@@ -81,9 +81,11 @@ test "the first problem is the calendar's, then a loan file's, then a notice per
 }
 
 test "an error is one line that's safe to print, whatever text it quotes" (text: Text) {
+  day = date("2027-01-13")
   message = each(
     "{Unreadable { file: text, reason: "missing" }}",
     "{Malformed { file: text, line: 1, reason: "a quote isn't closed" }}",
+    "{DatesNotCovered { file: text, listed: none, today: day, record_date: day }}",
     "{NoNoticePeriod { borrower: text, loan_id: "L1" }}",
     "{NoNoticePeriod { borrower: "Oak", loan_id: text }}",
   )
@@ -196,7 +198,10 @@ test "the report agrees with counting forward for each row of each file" (
 ) {
   (today, record_date) = (around_new_year(today_offset), around_new_year(record_offset))
   holidays = holiday_offsets.map(offset => around_new_year(offset))
-  write_calendar(holidays)
+
+  // These Saturdays lie on either side of every offset. The model isn't told of them, since they
+  // change no deadline.
+  write_calendar(holidays + [date("2026-12-19"), date("2027-01-23")])
 
   var names = List<Text>(), expected = Report { recalls: [], urgent: [] }
   for n, rows in files {
@@ -225,6 +230,33 @@ test "the report agrees with counting forward for each row of each file" (
 
   notice_days = Map<Text, Size>.of_pairs([("ash", notices[0]), ("elm", notices[1])])
   expect plan_recalls(names, "holidays.csv", record_date, notice_days, today) == expected
+}
+
+test "a calendar is refused exactly when a day lies outside its dates" (
+  holiday_offsets: List<Offset>,
+  today_offset: Offset,
+  record_offset: Offset,
+) {
+  (today, record_date) = (around_new_year(today_offset), around_new_year(record_offset))
+  holidays = holiday_offsets.map(offset => around_new_year(offset))
+  write_calendar(holidays)
+
+  notice_days = Map<Text, Size>.of_pairs([("Elm", 1)])
+  if today.through(record_date).all(day => is_covered(day, holidays)) {
+    report = plan_recalls(["b.csv"], "holidays.csv", record_date, notice_days, today)
+    expect report.recalls[0].deadline == counted_deadline(today, record_date, holidays, 1, 1)
+    return
+  }
+
+  _ = plan_recalls([], "holidays.csv", record_date, notice_days, today) catch DatesNotCovered(e) {
+    sorted = holidays.sorted()
+    listed =
+      sorted.first().map(first => calendar.DateRange { first, last: sorted[sorted.size - 1] })
+    expect e == DatesNotCovered { file: "holidays.csv", listed, today, record_date }
+    return
+  }
+
+  panic("the calendar was accepted")
 }
 
 expect parse_date("2028-02-29") == Date.of(2028, 2, 29)

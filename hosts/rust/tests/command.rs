@@ -97,6 +97,11 @@ fn a_mistake_prints_a_message_and_no_report() {
             "can't read gone.csv: missing",
         ),
         (
+            "2027-02-16 holidays.csv --notice Elm=3 loans-west.csv",
+            "holidays.csv covers 2027-01-01 to 2027-02-15, \
+             but has to cover 2027-01-13 to 2027-02-16",
+        ),
+        (
             "2027-02-30 holidays.csv loans-east.csv",
             "2027-02-30 isn't a date, such as 2027-01-20",
         ),

@@ -4,7 +4,7 @@ use std::collections::BTreeMap;
 use std::fmt::Write;
 
 use stet_recall::stet::{self, ErrorKind};
-use stet_recall::{plan_recalls, Deadline, PlanRecallsFailure, Report, TimeDate};
+use stet_recall::{plan_recalls, DateRange, Deadline, PlanRecallsFailure, Report, TimeDate};
 
 type Outcome = Result<Report, stet::Error<PlanRecallsFailure>>;
 
@@ -78,6 +78,21 @@ fn each_failure_has_its_own_case() {
 }
 
 #[test]
+fn a_calendar_that_has_run_out_has_its_own_case() {
+    let loans = format!("{SAMPLE}/loans-west.csv");
+    let error = match stet::block_on(plan(loans, 0, date(2027, 5, 20), date(2027, 6, 1))) {
+        Err(stet::Error::Failed(PlanRecallsFailure::DatesNotCovered(error))) => error,
+        other => panic!("expected DatesNotCovered, and got {other:?}"),
+    };
+
+    let (first, last) = (january(1), date(2027, 2, 15));
+    assert_eq!(error.file, format!("{SAMPLE}/holidays.csv"));
+    assert_eq!(error.listed, Some(DateRange { first, last }));
+    assert_eq!(error.today, date(2027, 5, 20));
+    assert_eq!(error.record_date, date(2027, 6, 1));
+}
+
+#[test]
 fn an_impossible_argument_is_rejected() {
     for (notice, record_date) in [(1, date(2027, 2, 30)), (usize::MAX, january(20))] {
         let loans = format!("{SAMPLE}/loans-west.csv");
@@ -94,17 +109,25 @@ fn a_million_loans_over_the_whole_range_of_dates() {
     for i in 0..1_000_000 {
         writeln!(text, "L{i},Elm,ACME,100,{}", i * 5).unwrap();
     }
-    let loans = write_file("million.csv", &text);
-    let outcome = stet::block_on(plan(loans.clone(), 0, date(0, 1, 1), date(9999, 12, 31)));
-    std::fs::remove_file(loans).unwrap();
+    let loans = [write_file("million.csv", &text)];
+    let dates = "date\n0000-01-01\n2027-01-01\n2027-01-18\n2027-02-15\n9999-12-31\n";
+    let holidays = write_file("all-years.csv", dates);
+
+    let notice_days = BTreeMap::from([("Elm".to_string(), 0)]);
+    let (record_date, today) = (date(9999, 12, 31), date(0, 1, 1));
+    let call = plan_recalls(&loans, &holidays, &record_date, &notice_days, &today);
+    let outcome = stet::block_on(call);
+    for file in loans.iter().chain([&holidays]) {
+        std::fs::remove_file(file).unwrap();
+    }
 
     // Those years have 521,775 weeks, and each loan takes a week more than the one before it. The
-    // sample's three holidays aren't enough to make another loan late.
+    // four holidays on weekdays aren't enough to make another loan late.
     let report = outcome.unwrap();
     assert_eq!(report.recalls.len(), 1_000_000);
     assert_eq!(
         report.recalls[1].deadline,
-        Deadline::DueOn(date(9999, 12, 24))
+        Deadline::DueOn(date(9999, 12, 23))
     );
     assert_eq!(report.urgent.len(), 1_000_000 - 521_775);
     assert_eq!(report.urgent[0].loan.id, "L521775");
@@ -122,9 +145,10 @@ fn a_path_that_names_no_file_is_unreadable() {
 
 #[test]
 fn a_thousand_files_and_a_calendar_of_a_million_rows() {
-    // The one holiday that matters comes last.
-    let rows = "2027-01-01\n".repeat(999_999);
-    let holidays = write_file("long-calendar.csv", &format!("date\n{rows}2027-01-18"));
+    // The two dates that matter come last.
+    let rows = "2027-01-01\n".repeat(999_998);
+    let dates = format!("date\n{rows}2027-02-15\n2027-01-18");
+    let holidays = write_file("long-calendar.csv", &dates);
     let loan_files: Vec<String> = (0..1000)
         .map(|i| {
             let text = format!("{HEADER}L{i},Elm,S{i},{i},1\n");
