@@ -14,9 +14,13 @@ fn fund_disk() -> FakeDisk {
 
 with Fs, Disk, FileInfo, FileControl = fund_disk()
 
-fn plan(loan_files: [Text], holiday_file: Str = "holidays.csv") -> Report {
+fn plan(
+  loan_files: [Text],
+  holiday_file: Str = "holidays.csv",
+  today: Str = "2027-01-13",
+) -> Report {
   notice_days = Map<Text, Size>.of_pairs([("Ash", 1), ("Elm", 3)])
-  plan_recalls(loan_files, holiday_file, date("2027-01-20"), notice_days, date("2027-01-13"))
+  plan_recalls(loan_files, holiday_file, date("2027-01-20"), notice_days, date(today))
 }
 
 fn lines(recalls: [schedule.Recall]) -> List<Text> {
@@ -177,6 +181,38 @@ test "a calendar with no dates only serves once the record date has passed" {
 test "a calendar's bad row comes before the days that it doesn't cover" {
   Fs.files["holidays.csv"] = copy "date\n2026-12-25\nsoon\n".bytes
   expect plan(["a.csv"]) fails Malformed { file: "holidays.csv", line: 3, .. }
+}
+
+fn plan_with_notes(note: Str, line_end: Str) -> Report {
+  rows: List<Text> = [
+    "loan_id,borrower,security,shares,note,settlement_days",
+    "A,Ash,ACME,100,{note},3",
+    "B,Ash,ACME,200,{note},1",
+  ]
+
+  Fs.files["c.csv"] = copy (rows.join(line_end) + line_end).bytes
+  notice_days = Map<Text, Size>.of_pairs([("Ash", 1)])
+  plan_recalls(["c.csv"], "holidays.csv", date("2027-01-20"), notice_days, date("2027-01-14"))
+}
+
+test "ditto marks don't make a loan vanish" {
+  expect plan_with_notes(`"`, each("\n", "\r\n")) fails Malformed { file: "c.csv", line: 2, .. }
+}
+
+test "a note may have commas and doubled quotes" {
+  report = plan_with_notes(`"see ""x"", y"`, "\r\n")
+  expect lines(report.recalls) == ["A: too late", "B: recall by 2027-01-15"]
+  expect lines(report.urgent) == ["A: too late"]
+}
+
+test "ditto marks don't make a holiday vanish" {
+  Fs.files["holidays.csv"] = copy "date,name\n2027-01-01,\"\n2027-01-18,\"\n2027-02-15,x\n".bytes
+  expect plan(["b.csv"], today: "2027-01-07") fails Malformed { file: "holidays.csv", line: 2, .. }
+}
+
+test "a note of several lines is refused at its row's first line" {
+  Fs.files["c.csv"] = copy "{header},note\nA,Ash,ACME,5,1,\n\nB,Ash,ACME,5,1,\"a\nb\nc\"\n".bytes
+  expect plan(["c.csv"], today: "2027-01-07") fails Malformed { file: "c.csv", line: 4, .. }
 }
 
 type Offset = Int where 0 <= it <= 30
