@@ -67,7 +67,15 @@ spec fn is_sheet(text: [u8]) -> Bool {
     and every record in records(text) { record.size == header(text).size }
 }
 
-pub spec fn is_csv(text: [u8]) -> Bool { csv.is_table(text, ',', system.no_limit) }
+// The text is the CSV that we accept, in which each row is one line, even if it's blank.
+pub spec fn is_csv(text: [u8]) -> Bool {
+  csv.is_table(text, ',', system.no_limit)
+    and every row in csv.table_of(text, ',') { is_one_line(row) }
+}
+
+pub spec fn is_one_line(row: [List<u8>]) -> Bool {
+  every cell in row { not cell.has('\n') and not cell.has('\r') }
+}
 
 // The rows that have something in them.
 pub spec fn filled_rows(text: [u8]) -> List<List<List<u8>>> {

@@ -299,6 +299,49 @@ test "loans that are written out are read back" (rows: List<(Text, Size, Size)>)
   expect loans_in(out.take_text()) == loans
 }
 
+table Note | text: Str        | is_whole: Bool {
+  plain    | "x"              | true
+  empty    | ""               | true
+  quoted   | `"see ""x"", y"` | true
+  ditto    | `"`              | false
+  opening  | `"x`             | false
+  closing  | `x"`             | false
+  with_cr  | "\"x\ry\""       | false
+}
+
+type Line = empty | blank | row(Note)
+
+// The claims count rows as the csv package splits them, so this test counts the lines themselves.
+test "each line that isn't blank is one loan and one date, or the first broken one is refused" (
+  lines: List<Line>,
+) {
+  end = each("\n", "\r\n")
+  var text = "{loan_header},note,date", ids = List<Text>(), dates = List<Date>()
+  for n, line in lines {
+    day = date("2027-01-01").plus_days(n) else panic("the list is short")
+    text.add(
+      end + match line {
+        :empty => ""
+        :blank => `"", ,`
+        :row(note) => "L{n},Ash,ACME,5,1,{note.text},{day}"
+      }
+    )
+
+    if line is :row(_) {
+      ids.push("L{n}")
+      dates.push(day)
+    }
+  }
+
+  if lines.find_where(line => line is :row(note) and not note.is_whole) is some(n) {
+    expect loan_error(text).starts_with("loans.csv, line {n + 2}: ")
+    expect holiday_error(text).starts_with("holidays.csv, line {n + 2}: ")
+  } else {
+    expect loans_in(text).map(loan => loan.id) == ids
+    expect holidays_in(text) == dates
+  }
+}
+
 test "any bytes are read or refused, without a panic" (bytes: List<u8>) {
   _ = loan_error(concat([each("", "{loan_header}\n"), bytes]))
   _ = holiday_error(concat(["date\n", bytes]))
