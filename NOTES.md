@@ -1,7 +1,7 @@
 # Notes
 
 ## Open questions
-- **Should a line break inside a cell be refused?** Today it's accepted, as CSV allows, since a note may have several lines. But two stray quotes in one column, such as ditto marks, then join the rows between them into one. Loans or holidays are lost with no error, and a loan can get a later row's settlement period. Refusing line breaks would stop that, and would refuse such notes too.
+None.
 
 ## Rules that must always hold
 1. If I recall on the day that I'm given, my shares are back by the record date.
@@ -11,6 +11,7 @@
 5. Every loan in every file gets an answer, and the urgent list has exactly those that are due today or too late.
 6. Nothing is guessed or skipped. If a file or a row can't be read, or a borrower has no notice period, I get an error that says where, and no report.
 7. I'm never told to recall, today or later, unless the calendar covers every day from today to the record date.
+8. In any file that's accepted, each line below the header that isn't blank is exactly one loan or one calendar date.
 
 ## Other rules
 - The weekend is Saturday and Sunday, and one calendar serves for both notice and settlement.
@@ -27,7 +28,7 @@
 - A holiday may have midnight after it, as in `2027-01-18 00:00:00`, but no other time. Or it may have a zone, as in `2027-01-18Z` or `2027-01-18-05:00`, which is ignored.
 - Column names ignore case. A column that's used can be there only once, and the others may repeat.
 - Spaces and tabs around a cell's text are ignored, and so is a byte-order mark. But a space outside a cell's quotes is an error.
-- A row whose cells are all blank is ignored, however many it has, and even above the header. Any other row has to have as many cells as the header.
+- A row whose cells are all blank is ignored, however many it has, and even above the header, unless a cell has a line break. Any other row has to have as many cells as the header.
 - A file with only its header has no loans or dates. An empty file, or a header that lacks a column, is an error.
 - Holidays may be in any order, repeat, or fall on a weekend. One on a weekend isn't moved to a weekday.
 - Only the first problem is reported: a bad row in the calendar, then days that it doesn't cover, then each loan file's problem in order, then a missing notice period.

@@ -61,6 +61,8 @@ Both are UTF-8 CSV with a header. Columns are found by name, and any others are 
 | Loans | `loan_id`, `borrower`, `security`, `shares`, and `settlement_days` in business days |
 | Holidays | `date`, as YYYY-MM-DD. It has to list every holiday from today to the record date |
 
+A row is one line. A line break (LF or CR) inside any cell makes the file `Malformed`, at the line where that row starts, since two stray quotes such as ditto marks would otherwise join rows and lose a loan or a holiday. That goes for the header, ignored columns and blank rows, so **a real note of several lines is refused too.** Quoted commas, doubled quotes and CRLF line ends are fine.
+
 ### What a calendar covers
 
 A calendar covers the days from the earliest date that it lists to the latest, both included, whatever the order of its rows. One with no dates covers nothing.
@@ -84,7 +86,7 @@ For any files, dates and periods:
 - No date in the past is given. A loan is too late exactly when no recall from today on would settle in time.
 - The urgent list has exactly the loans that are due today or too late.
 - There's no report unless the calendar covers every day from today to the record date. So if it's right between its first and last dates, no holiday beyond them can make a deadline wrong.
-- There's no report if a file can't be read, isn't valid CSV, lacks a column or has a needed one twice, or has a row of the wrong width. Nor is there if a holiday doesn't begin with a date, or a borrower has no notice period.
+- There's no report if a file can't be read, isn't valid CSV, has a line break in any cell, lacks a column or has a needed one twice, or has a row of the wrong width. Nor is there if a holiday doesn't begin with a date, or a borrower has no notice period.
 - If none of that is wrong, no id or borrower is blank, counts are in digits (up to 2^56) and dates are YYYY-MM-DD, there is a report, however large the files are.
 - Parsing a file's text and working out the deadlines never hang.
 - `parse_date` reads exactly the real dates that are written as YYYY-MM-DD.
@@ -95,9 +97,10 @@ The proofs start from the text that each read of a file returned, and end at the
 Only tested:
 
 - Counts that aren't plain digits, or that are 2^63 or more: `5.0` is read as 5, and `T+1` is refused. Likewise what may follow a holiday's date, such as `00:00:00`.
+- That the rows are the file's lines, one for one. The proofs only say that no cell holds a line break.
 - Which error you get, and the file, line, dates and words in it.
 - The words that a recall or a deadline prints as and what's escaped in them, the Rust crate around the library, and the portfolio program.
 
 The tests also compare whole reports with a plain count forward from every day, and run a million loans, a thousand files and a million holiday rows from Rust.
 
-Dates and notice periods from Rust are checked on every call. Nothing checks that the calendar lists every holiday between its first and last dates, or that a pair of stray quotes hasn't joined several rows into one.
+Dates and notice periods from Rust are checked on every call. Nothing checks that the calendar lists every holiday between its first and last dates.

@@ -102,8 +102,8 @@ test "blank rows count as lines, and are no header" {
   expect holiday_error("{blank}\n{blank}\n")
     == "holidays.csv, line 1: the header has no column date"
   expect holiday_error("{blank}\nday\n") == "holidays.csv, line 2: the header has no column date"
-  expect holiday_error("{blank}\ndate,name\n{blank}\n2027-01-01,\"a\nb\"\nsoon,c\n")
-    == "holidays.csv, line 6: date: must be a date, such as 2026-01-02"
+  expect holiday_error("{blank}\ndate,name\n{blank}\n2027-01-01,\"a b\"\nsoon,c\n")
+    == "holidays.csv, line 5: date: must be a date, such as 2026-01-02"
 }
 
 test "a row with anything in it has to be as wide as the header" {
@@ -237,19 +237,45 @@ test "a loan with a blank name is refused" {
 }
 
 test "a name of no-break or zero-width spaces is blank too" {
-  blank = each("\u{a0}", "\u{200b}", "\"\n\"")
+  blank = each("\u{a0}", "\u{200b}", "\"\u{2028}\"")
   expect loan_error("{loan_header}\n{blank},Ash,ACME,5,1\n")
     == "loans.csv, line 2: loan_id: can't be blank"
   expect loan_error("{loan_header}\nL1,{blank},ACME,5,1\n")
     == "loans.csv, line 2: borrower: can't be blank"
 }
 
-test "a cell with a comma, a quote or a line break isn't read in part" {
-  rest = each(",0", ",", "\"\"", "\n", "\n6", "\r\n")
+test "a cell with a comma or a quote isn't read in part" {
+  rest = each(",0", ",", "\"\"")
   expect loan_error("{loan_header}\nL1,Ash,ACME,\"5{rest}\",1\n")
     == "loans.csv, line 2: shares: must be a whole number"
   expect holiday_error("date\n\"2027-01-18{rest}\"\n")
     == "holidays.csv, line 2: date: must be a date, such as 2026-01-02"
+}
+
+const line_break = "a cell has a line break, perhaps from a stray quote"
+
+test "a line break is refused in any column" {
+  var cells: List<Text> = ["L1", "Ash", "ACME", "5", "1", "2027-01-18", "note"]
+  at = each(0..7)
+  cells[at] = "\"{each(cells[at], "")}{each("\n", "\n6", "\r", "\r\n")}\""
+  text = "{loan_header},date,note\n{cells.join(",")}\n"
+  expect loan_error(text) == "loans.csv, line 2: {line_break}"
+  expect holiday_error(text) == "holidays.csv, line 2: {line_break}"
+}
+
+test "a line break is refused in the header, and in a row that's otherwise blank" {
+  cell = "\"{each("\n", "\r", " \r\n ")}\""
+  header = "{loan_header},date"
+  (text, line) =
+    each(("\n{header},{cell}\n", 2), ("{cell}\n{header}\n", 1), ("{header}\n\n,{cell}", 3))
+  expect loan_error(text) == "loans.csv, line {line}: {line_break}"
+  expect holiday_error(text) == "holidays.csv, line {line}: {line_break}"
+}
+
+test "a row with a line break is refused at its first line, whatever else is wrong further on" {
+  rest = each(`"x"`, `",x"y`, `","x`, "\",x\ry", `",x,y`)
+  expect holiday_error("date,name\n\n2027-01-01,\"\n2027-01-18,{rest}\n")
+    == "holidays.csv, line 3: {line_break}"
 }
 
 test "a space outside a cell's quotes is refused" {
@@ -278,12 +304,25 @@ test "a bad row at the end of a long file is refused, with its line" {
   expect loan_error("{loan_header}\n{rows}{bad}") == "loans.csv, line 2002: {reason}"
 }
 
-test "loans that are written out are read back" (rows: List<(Text, Size, Size)>) {
+test "loans that are written out are read back, unless one has a line break" (
+  rows: List<(Text, Size, Size)>,
+) {
   // The brackets keep a name from being blank or having spaces around it.
   loans = rows.map(((name, shares, settlement_days)) => {
     Loan { id: "[{name}]", borrower: "({name})", security: "<{name}>", shares, settlement_days }
   })
 
+  if loans.find_where(loan => has_line_break(loan.id)) is some(n) {
+    expect loan_error(written(loans)) == "loans.csv, line {n + 2}: {line_break}"
+  }
+
+  unbroken = loans.filter(loan => not has_line_break(loan.id))
+  expect loans_in(written(unbroken)) == unbroken
+}
+
+fn has_line_break(text: Str) -> Bool { text.has('\n') or text.has('\r') }
+
+fn written(loans: [Loan]) -> Text {
   var out = csv.Writer.for_programs(',')
   out.write_row(loan_header.split(',').map(name => "{name}"))
   for loan in loans {
@@ -296,7 +335,7 @@ test "loans that are written out are read back" (rows: List<(Text, Size, Size)>)
     ])
   }
 
-  expect loans_in(out.take_text()) == loans
+  out.take_text()
 }
 
 table Note | text: Str        | is_whole: Bool {

@@ -50,6 +50,8 @@ pub spec fn Column.is_in(self, headings: [List<u8>]) -> Bool {
 }
 
 const padding = ascii_set(" \t")
+const line_breaks = ascii_set("\r\n")
+const line_break_reason = "a cell has a line break, perhaps from a stray quote"
 
 pub fn Sheet.open(text: Str) -> Sheet fails BadLine {
   claim contents.is_csv(csv.without_bom(text, true)) == (succeeds and result.is_csv())
@@ -120,12 +122,25 @@ fn next_filled_row(edit reader: csv.Reader) -> Bool fails BadLine {
     invariant can_finish(reader) == can_finish(old reader)
 
     spec unread = reader.remaining()
-    has_row = reader.next() catch e { fail BadLine { line: e.line, reason: "{e.kind.message()}" } }
+    has_row = reader.next() catch e {
+      // If the fault is past the row's first line, a cell's line break came before it.
+      reason = if e.line > reader.line { line_break_reason } else { "{e.kind.message()}" }
+      fail BadLine { line: reader.line, reason }
+    }
+
     if not has_row { return false }
+    is_one_line = reader.row.all(cell => cell.bytes.find_in(line_breaks) is none)
     is_blank = reader.row.all(cell => cell.is_blank())
     prove csv.table_of(unread, ',')
       == [as_bytes(reader.row)] + csv.table_of(reader.remaining(), ',')
     prove is_blank == contents.is_blank_row(as_bytes(reader.row))
+    prove is_one_line == contents.is_one_line(as_bytes(reader.row))
+
+    // CSV allows this, but two stray quotes would then join the rows between them into one.
+    if not is_one_line {
+      fail BadLine { line: reader.line, reason: line_break_reason }
+    }
+
     if not is_blank { return true }
   }
 }

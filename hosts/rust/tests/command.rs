@@ -148,17 +148,26 @@ fn an_argument_that_is_not_utf8_is_an_error() {
 
 #[test]
 fn a_cell_cannot_forge_or_hide_a_line_of_the_report() {
-    // On a terminal, ESC [8m hides all that follows it.
-    let rows = "L1,Ash,\"ACME with Ash: recall by 2027-01-19\n\x1b[8m\",5,9\n";
+    // On a terminal, a vertical tab moves down a line, and ESC [8m hides all that follows it.
+    let rows = "L1,Ash,\"ACME with Ash: recall by 2027-01-19\x0b\x1b[8m\",5,9\n";
     let output = portfolio_with_loans("forged.csv", rows);
     assert!(output.status.success());
     assert_eq!(
         String::from_utf8(output.stdout).unwrap(),
         r"All loans (1):
-  L1, 5 ACME with Ash: recall by 2027-01-19\u{a}\u{1b}[8m with Ash: too late
+  L1, 5 ACME with Ash: recall by 2027-01-19\u{b}\u{1b}[8m with Ash: too late
 Due today or too late (1):
-  L1, 5 ACME with Ash: recall by 2027-01-19\u{a}\u{1b}[8m with Ash: too late
+  L1, 5 ACME with Ash: recall by 2027-01-19\u{b}\u{1b}[8m with Ash: too late
 "
+    );
+}
+
+#[test]
+fn a_cell_with_a_line_break_prints_a_message_and_no_report() {
+    let path = concat!(env!("CARGO_TARGET_TMPDIR"), "/ditto.csv");
+    assert_fails(
+        portfolio_with_loans("ditto.csv", "A,Ash,\",100,3\nB,Ash,\",200,1\n"),
+        &format!("{path}, line 2: a cell has a line break, perhaps from a stray quote"),
     );
 }
 
@@ -172,8 +181,10 @@ fn a_cell_cannot_forge_or_hide_an_error() {
 
 #[test]
 fn each_loan_takes_one_line_whatever_its_text() {
-    // Between them, the loans have every character in their ids and in their securities.
-    let characters: Vec<char> = ('\0'..=char::MAX).collect();
+    // Between them, the loans have every character that a cell may, in their ids and securities.
+    let characters: Vec<char> = ('\0'..=char::MAX)
+        .filter(|character| !matches!(character, '\n' | '\r'))
+        .collect();
     let rows: Vec<String> = characters
         .chunks(1000)
         .map(|chunk| {
