@@ -6,6 +6,7 @@ import csv
 import io
 import system
 import time { Date }
+import ./book { Meeting }
 import ./contents
 import ./message { printable }
 import ./schedule { Loan }
@@ -58,6 +59,11 @@ pub fn read_loans(file: Str) -> List<Loan> fails Unreadable | Malformed {
 
   text = read_text(file)
   parse_loans(text) catch e { fail Malformed { file, line: e.line, reason: e.reason } }
+}
+
+pub fn read_meetings(file: Str) -> List<Meeting> fails Unreadable | Malformed {
+  text = read_text(file)
+  parse_meetings(text) catch e { fail Malformed { file, line: e.line, reason: e.reason } }
 }
 
 // A read failed, and not for a limit of our own on the file's size.
@@ -126,4 +132,25 @@ fn parse_loans(text: Str) -> List<Loan> fails BadLine {
   }
 
   loans
+}
+
+fn parse_meetings(text: Str) -> List<Meeting> fails BadLine {
+  var rows = Sheet.open(text), meetings = List<Meeting>(), ids = Set<Text>()
+  id = rows.column("meeting_id")
+  security = rows.column("security")
+  record_date = rows.column("record_date")
+
+  while rows.next() {
+    meeting = Meeting {
+      id: rows.filled_text(id),
+      security: rows.filled_text(security),
+      record_date: rows.date(record_date),
+    }
+
+    if ids.has(meeting.id) { fail rows.bad_cell(id, "is the same as an earlier row's") }
+    ids.add(meeting.id)
+    meetings.push(meeting)
+  }
+
+  meetings
 }

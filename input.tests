@@ -384,4 +384,51 @@ test "each line that isn't blank is one loan and one date, or the first broken o
 test "any bytes are read or refused, without a panic" (bytes: List<u8>) {
   _ = loan_error(concat([each("", "{loan_header}\n"), bytes]))
   _ = holiday_error(concat(["date\n", bytes]))
+  _ = meeting_error(concat(["{meeting_header}\n", bytes]))
+}
+
+const meeting_header = "meeting_id,security,record_date"
+
+fn meetings_in(contents: [u8]) -> List<Meeting> {
+  Fs.files["meetings.csv"] = contents
+  read_meetings("meetings.csv")
+}
+
+fn meeting_error(contents: [u8]) -> Text {
+  _ = meetings_in(contents) catch e { return "{e}" }
+  "accepted"
+}
+
+test "meetings are read by the other files' rules" {
+  text = "\u{feff}Record_Date,note,security,meeting_id\r\n"
+    + "2027-02-10 00:00:00,\"a, b\", ACME ,M1\r\n,,\r\n2027-01-20Z,,ACME,m1\r\n"
+  expect meetings_in(text) == [
+    Meeting { id: "M1", security: "ACME", record_date: date("2027-02-10") },
+    Meeting { id: "m1", security: "ACME", record_date: date("2027-01-20") },
+  ]
+}
+
+test "a meetings file needs each column once, even if it has no meetings" {
+  expect meetings_in(meeting_header).is_empty()
+  name = each("meeting_id", "security", "record_date")
+  expect meeting_error(meeting_header.replace(name, "note"))
+    == "meetings.csv, line 1: the header has no column {name}"
+  expect meeting_error("{meeting_header},{name}")
+    == "meetings.csv, line 1: the header has more than one column {name}"
+}
+
+test "a meeting's first bad row is refused, with its line" {
+  blank = each("", " ", "\u{a0}")
+  (row, reason) = each(
+    ("{blank},BOLT,2027-02-01", "meeting_id: can't be blank"),
+    ("M2,{blank},2027-02-01", "security: can't be blank"),
+    ("M2,BOLT,{blank}", "record_date: must be a date, such as 2026-01-02"),
+    ("M2,BOLT,2027-02-30", "record_date: must be a date, such as 2026-01-02"),
+    (" M0 ,BOLT,2027-02-01", "meeting_id: is the same as an earlier row's"),
+    ("M1,ACME,2027-01-20", "meeting_id: is the same as an earlier row's"),
+    ("M2,\"BOLT\n\",2027-02-01", line_break),
+  )
+
+  expect meeting_error("{meeting_header}\nM0,CORE,2020-01-01\nM1,ACME,2027-01-20\n\n{row}\nbad\n")
+    == "meetings.csv, line 5: {reason}"
 }

@@ -217,6 +217,6 @@ fn decode_cell<Cell: csv.Csv + Owned>(cell: Str) -> Cell? {
   reader.decode<Cell>() catch _ { none }
 }
 
-fn Sheet.bad_cell(self, column: Column, problem: Str) -> BadLine {
+pub fn Sheet.bad_cell(self, column: Column, problem: Str) -> BadLine {
   BadLine { line: @reader.line, reason: "{column.name}: {problem}" }
 }
