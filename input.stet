@@ -6,11 +6,11 @@ import csv
 import io
 import system
 import time { Date }
-import ./book { Meeting }
+import ./book { BookLoan, Meeting }
 import ./contents
 import ./message { printable }
 import ./schedule { Loan }
-import ./sheet { BadLine, Sheet }
+import ./sheet { BadLine, Column, Sheet }
 
 // A file couldn't be read as UTF-8 text. The reason is a word such as "missing" or "denied".
 pub data Unreadable { file: Text, reason: Text }
@@ -61,6 +61,13 @@ pub fn read_loans(file: Str) -> List<Loan> fails Unreadable | Malformed {
   parse_loans(text) catch e { fail Malformed { file, line: e.line, reason: e.reason } }
 }
 
+// Reads a loan file for the whole book, where each loan needs a security and may have been
+// recalled.
+pub fn read_book_loans(file: Str, today: Date) -> List<BookLoan> fails Unreadable | Malformed {
+  text = read_text(file)
+  parse_book_loans(text, today) catch e { fail Malformed { file, line: e.line, reason: e.reason } }
+}
+
 pub fn read_meetings(file: Str) -> List<Meeting> fails Unreadable | Malformed {
   text = read_text(file)
   parse_meetings(text) catch e { fail Malformed { file, line: e.line, reason: e.reason } }
@@ -107,11 +114,7 @@ fn parse_loans(text: Str) -> List<Loan> fails BadLine {
   claim if contents.is_good_loan_file(text) { succeeds }
 
   var rows = Sheet.open(text), loans = List<Loan>()
-  id = rows.column("loan_id")
-  borrower = rows.column("borrower")
-  security = rows.column("security")
-  shares = rows.column("shares")
-  settlement_days = rows.column("settlement_days")
+  columns = LoanColumns.find(rows)
 
   spec (header, records) = (contents.header(text), contents.records(text))
   while rows.next() {
@@ -122,16 +125,63 @@ fn parse_loans(text: Str) -> List<Loan> fails BadLine {
     invariant every i, loan in loans { contents.is_loan(header, records[i], loan) }
 
     prove loans.size < records.size and rows.row() == records[loans.size]
-    loans.push(Loan {
-      id: rows.filled_text(id),
-      borrower: rows.filled_text(borrower),
-      security: rows.text(security),
-      shares: rows.count(shares),
-      settlement_days: rows.count(settlement_days),
-    })
+    loans.push(columns.loan(rows))
   }
 
   loans
+}
+
+fn parse_book_loans(text: Str, today: Date) -> List<BookLoan> fails BadLine {
+  var rows = Sheet.open(text), loans = List<BookLoan>()
+  columns = LoanColumns.find(rows)
+  recalled_on = rows.optional_column("recalled_on")
+
+  while rows.next() {
+    loan = columns.loan(rows)
+    _ = rows.filled_text(columns.security)
+    loans.push(BookLoan { loan, recalled_on: recall_date(rows, recalled_on, today) })
+  }
+
+  loans
+}
+
+// The columns that every loan file has.
+type LoanColumns {
+  id: Column,
+  borrower: Column,
+  security: Column,
+  shares: Column,
+  settlement_days: Column,
+}
+
+fn LoanColumns.find(rows: Sheet) -> LoanColumns fails BadLine {
+  LoanColumns {
+    id: rows.column("loan_id"),
+    borrower: rows.column("borrower"),
+    security: rows.column("security"),
+    shares: rows.column("shares"),
+    settlement_days: rows.column("settlement_days"),
+  }
+}
+
+// Reads the loan on the current row.
+fn LoanColumns.loan(self, rows: Sheet) -> Loan fails BadLine {
+  Loan {
+    id: rows.filled_text(@id),
+    borrower: rows.filled_text(@borrower),
+    security: rows.text(@security),
+    shares: rows.count(@shares),
+    settlement_days: rows.count(@settlement_days),
+  }
+}
+
+// Reads when the current row's loan was recalled, or returns none if it hasn't been.
+fn recall_date(rows: Sheet, recalled_on: Column?, today: Date) -> Date? fails BadLine {
+  column = try recalled_on
+  if rows.text(column).is_blank() { return none }
+  date = rows.date(column)
+  if date > today { fail rows.bad_cell(column, "can't be after today") }
+  date
 }
 
 fn parse_meetings(text: Str) -> List<Meeting> fails BadLine {

@@ -384,6 +384,7 @@ test "each line that isn't blank is one loan and one date, or the first broken o
 test "any bytes are read or refused, without a panic" (bytes: List<u8>) {
   _ = loan_error(concat([each("", "{loan_header}\n"), bytes]))
   _ = holiday_error(concat(["date\n", bytes]))
+  _ = book_error(concat(["{loan_header},recalled_on\n", bytes]))
   _ = meeting_error(concat(["{meeting_header}\n", bytes]))
 }
 
@@ -431,4 +432,47 @@ test "a meeting's first bad row is refused, with its line" {
 
   expect meeting_error("{meeting_header}\nM0,CORE,2020-01-01\nM1,ACME,2027-01-20\n\n{row}\nbad\n")
     == "meetings.csv, line 5: {reason}"
+}
+
+fn book_in(contents: [u8]) -> List<BookLoan> {
+  Fs.files["loans.csv"] = contents
+  read_book_loans("loans.csv", date("2027-01-13"))
+}
+
+fn book_error(contents: [u8]) -> Text {
+  _ = book_in(contents) catch e { return "{e}" }
+  "accepted"
+}
+
+const ash_loan = Loan { id: "L1", borrower: "Ash", security: "ACME", shares: 5, settlement_days: 1 }
+
+test "a loan isn't recalled if its recalled_on is blank or absent" {
+  (heading, cell) = each(("", ""), (",recalled_on", ","), (",recalled_on", ", \u{a0}"))
+  expect book_in("{loan_header}{heading}\nL1,Ash,ACME,5,1{cell}\n")
+    == [BookLoan { loan: ash_loan, recalled_on: none }]
+}
+
+test "a recall's date is written as a holiday's is, and may be today" {
+  day = each("0000-01-01", "2027-01-12", "2027-01-13")
+  expect book_in("Recalled_On,{loan_header}\n {day}{each("", " 00:00:00", "Z")},L1,Ash,ACME,5,1\n")
+    == [BookLoan { loan: ash_loan, recalled_on: date(day) }]
+}
+
+test "the book needs each loan's security and a recall date that has come, unlike one record date" {
+  (row, reason) = each(
+    ("L2,Ash,,5,1,", "security: can't be blank"),
+    ("L2,Ash,\u{200b},5,1,", "security: can't be blank"),
+    ("L2,Ash,ACME,5,1,2027-01-14", "recalled_on: can't be after today"),
+    ("L2,Ash,ACME,5,1,soon", "recalled_on: must be a date, such as 2026-01-02"),
+  )
+
+  text = "{loan_header},recalled_on\nL1,Ash,ACME,5,1,\n{row}\n"
+  expect book_error(text) == "loans.csv, line 3: {reason}"
+  expect loan_error(text) == "accepted"
+}
+
+test "only the book refuses two recalled_on columns" {
+  text = "{loan_header},recalled_on,RECALLED_ON\n"
+  expect book_error(text) == "loans.csv, line 1: the header has more than one column recalled_on"
+  expect loan_error(text) == "accepted"
 }

@@ -78,6 +78,12 @@ pub fn Sheet.column(self, name: Str) -> Column fails BadLine {
   Column { name, index }
 }
 
+// Finds a column that a file may leave out.
+pub fn Sheet.optional_column(self, name: Str) -> Column? fails BadLine {
+  if not @header.any(heading => heading.trim().equals_no_case_ascii(name)) { return none }
+  @column(name)
+}
+
 // Moves to the next row that isn't blank, or returns false if there's none.
 pub fn Sheet.next(edit self) -> Bool fails BadLine {
   claim @headings() == (old self).headings()
