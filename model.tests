@@ -2,6 +2,7 @@
 // day, so it shares nothing with the countdown that it checks.
 
 import time { Date }
+import ./answer { Answer }
 import ./deadline { Deadline }
 
 pub fn counted_deadline(
@@ -20,6 +21,26 @@ pub fn counted_deadline(
   }
 
   latest
+}
+
+pub fn counted_answer(
+  today: Date,
+  record_date: Date,
+  holidays: [Date],
+  notice: Int,
+  settlement: Int,
+  recalled_on: Date?,
+) -> Answer {
+  if recalled_on is some(sent) {
+    settles = business_days_after(business_days_after(sent, notice, holidays), settlement, holidays)
+    return if settles <= record_date { :on_its_way } else { :too_late }
+  }
+
+  match counted_deadline(today, record_date, holidays, notice, settlement) {
+    :too_late => :too_late
+    :due_today => :due_today
+    :due_on(day) => :due_on(day)
+  }
 }
 
 pub fn is_covered(day: Date, holidays: [Date]) -> Bool {
