@@ -47,6 +47,8 @@ pub data DatesNotCovered {
   file: Text,
   // The earliest and latest dates in the file, or none if it lists no dates.
   listed: DateRange?,
+  // The first and last days that it has to cover. For `plan_book`, the first may be the day of a
+  // recall that was sent before today, and the last is the latest record date.
   today: Date,
   record_date: Date,
 }

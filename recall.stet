@@ -3,6 +3,7 @@
 must only panic explicitly
 
 import time { Date }
+import ./book { BookLoan, BookReport }
 import ./calendar { Calendar, DatesNotCovered }
 import ./input { Malformed, Unreadable }
 import ./schedule { Loan, NoNoticePeriod, Report }
@@ -75,6 +76,31 @@ spec fn lacks_coverage(today: Date, record_date: Date) -> Bool {
 // Whether a loan that has been read has a borrower with no notice period.
 spec fn lacks_notice(notice_days: Map<Text, Size>) -> Bool {
   any input.read_loans returned loans { loans.any(loan => not notice_days.has(loan.borrower)) }
+}
+
+// Plans every loan against each coming meeting for its security, and counts the recalls that the
+// loan files say were sent. It takes a meetings file where `plan_recalls` takes a record date.
+//
+// If any meeting is coming, the calendar has to cover every day up to the latest record date. That
+// starts from today, or from the earliest recall that was sent for a loan that has a meeting.
+export fn plan_book(
+  loan_files: [Text],
+  holiday_file: Str,
+  meetings_file: Str,
+  notice_days: Map<Text, Size>,
+  today: Date,
+) waits -> BookReport fails Unreadable | Malformed | DatesNotCovered | NoNoticePeriod {
+  holidays = input.read_holidays(holiday_file)
+  meetings = input.read_meetings(meetings_file)
+
+  var loans = List<BookLoan>()
+  for file in loan_files { loans.append(input.read_book_loans(file, today)) }
+
+  if book.days_needed(loans, meetings, today) is some(days) {
+    calendar.check_coverage(holiday_file, holidays, days.first, days.last)
+  }
+
+  book.plan(loans, meetings, Calendar(holidays), notice_days, today)
 }
 
 // Reads a date written as YYYY-MM-DD, as in the holiday calendar. Returns none for anything else.

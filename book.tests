@@ -1,0 +1,196 @@
+import system { FakeDisk }
+import ./calendar { DatesNotCovered }
+import ./helpers { date }
+import ./input { Malformed, Unreadable }
+import ./recall
+
+with Fs, Disk, FileInfo, FileControl = FakeDisk.new()
+
+const meeting_header = "meeting_id,security,record_date"
+const loan_header = "loan_id,borrower,security,shares,settlement_days"
+const recalled_header = "{loan_header},recalled_on"
+const sample: List<Text> = ["date", "2027-01-01", "2027-01-18", "2027-02-15"]
+
+fn write(file: Str, rows: [Text]) { Fs.files[file] = rows.join("\n").into_bytes() }
+
+// Changes one file of those that are written.
+fn change(file: Str, from: Str, to: Str) {
+  expect Fs.files[file].contains(from)
+  Fs.files[file] = Fs.files[file].replace(from, to)
+}
+
+fn write_book(meetings: [Text], loans: [Text], header: Str = loan_header) {
+  write("holidays.csv", sample)
+  write("meetings.csv", [meeting_header] + meetings)
+  write("loans.csv", [header] + loans)
+}
+
+fn write_first_case(recalled_on: [Str] = []) {
+  meetings: List<Text> = [
+    "M3,ACME,2027-02-10",
+    "M2,BOLT,2027-02-01",
+    "M1,ACME,2027-01-20",
+    "M0,CORE,2027-01-12",
+    "M4,DUNE,2027-01-20",
+  ]
+
+  var loans: List<Text> = [
+    "A,Ash,ACME,12000,1",
+    "B,Elm,ACME,5000,2",
+    "C,Elm,ACME,800,1",
+    "D,Ash,BOLT,300,1",
+    "E,Ash,CORE,50,1",
+    "F,Ash,acme,70,1",
+  ]
+
+  for n, day in recalled_on { loans[n].add(",{day}") }
+  write_book(meetings, loans, if recalled_on.is_empty() { loan_header } else { recalled_header })
+}
+
+fn notice_periods() -> Map<Text, Size> { Map<Text, Size>.of_pairs([("Ash", 1), ("Elm", 3)]) }
+
+fn report_on(today: Str, loan_files: [Text] = ["loans.csv"]) -> BookReport {
+  recall.plan_book(loan_files, "holidays.csv", "meetings.csv", notice_periods(), date(today))
+}
+
+fn error_on(today: Str) -> Text {
+  _ = report_on(today) catch e { return "{e}" }
+  "accepted"
+}
+
+// Each meeting's id, answers and three totals.
+fn outline(report: BookReport) -> List<Text> {
+  report.meetings.map(plan => {
+    answers = plan.loans.map(each => "{each.loan.loan.id} {each.answer}").join(", ")
+    "{plan.meeting.id}: {answers}; {plan.on_their_way} {plan.still_to_recall} {plan.too_late}"
+  })
+}
+
+fn listed(standings: [Standing]) -> Text {
+  standings.map(each => "{each.loan.loan.id} {each.answer} for {each.meeting_id}").join(", ")
+}
+
+test "each loan is answered at each of its security's coming meetings" {
+  write_first_case()
+  report = report_on("2027-01-13")
+  expect outline(report) == [
+    "M1: A recall by 2027-01-15, B too late, C recall today; 0 12800 5000",
+    "M4: ; 0 0 0",
+    "M2: D recall by 2027-01-28; 0 300 0",
+    "M3: A recall by 2027-02-08, B recall by 2027-02-03, C recall by 2027-02-04; 0 17800 0",
+  ]
+
+  expect listed(report.urgent) == "B too late for M1, C recall today for M1"
+  expect report.no_meeting.map(entry => entry.loan.id) == ["E", "F"]
+  expect report.passed.map(meeting => meeting.id) == ["M0"]
+}
+
+test "a loan that was recalled in time isn't too late the next day" {
+  write_first_case(["", "2027-01-13", "2027-01-13", "", "", ""])
+  report = report_on("2027-01-14")
+  expect outline(report) == [
+    "M1: A recall by 2027-01-15, B too late, C on its way; 800 12000 5000",
+    "M4: ; 0 0 0",
+    "M2: D recall by 2027-01-28; 0 300 0",
+    "M3: A recall by 2027-02-08, B on its way, C on its way; 5800 12000 0",
+  ]
+
+  expect listed(report.urgent) == "B too late for M1"
+}
+
+test "the call for one record date ignores recalled_on" {
+  write_first_case(["", "2027-01-13", each("2027-01-13", "soon"), "", "", ""])
+  (record_date, today) = (date("2027-01-20"), date("2027-01-14"))
+  report = recall.plan_recalls(["loans.csv"], "holidays.csv", record_date, notice_periods(), today)
+  expect "{report.recalls[2]}" == "C, 800 ACME with Elm: too late"
+}
+
+test "a recall counts from the first business day on or after it was sent" {
+  loans: List<Text> = [
+    "A,Ash,ACME,100,1,2027-01-15",
+    "B,Ash,ACME,200,1,2027-01-16",
+    "C,Ash,ACME,400,0,2027-01-18",
+    "D,Ash,ACME,800,0,2027-01-20",
+  ]
+
+  write_book(["M,ACME,2027-01-20"], loans, recalled_header)
+  report = report_on("2027-01-20")
+  expect outline(report) == ["M: A on its way, B too late, C on its way, D too late; 500 0 1000"]
+  expect listed(report.urgent) == "B too late for M, D too late for M"
+}
+
+test "a repeated row is two loans, at each of two meetings that give the same day" {
+  write_book(["X,ACME,2027-01-18", "Y,ACME,2027-01-15"], ["A,Ash,ACME,100,1", "A,Ash,ACME,100,1"])
+  report = report_on("2027-01-13")
+  expect outline(report)
+    == ["Y: A recall today, A recall today; 0 200 0", "X: A recall today, A recall today; 0 200 0"]
+  expect report.urgent.map(each => each.meeting_id) == ["Y", "Y", "X", "X"]
+}
+
+test "totals are exact beyond 32 and 64 bits" {
+  (count, shares, total) =
+    each((2, "4000000000", "8000000000"), (300, "72057594037927936", "21617278211378380800"))
+  write_book(["M,ACME,2027-01-20"], List.filled_by(count, n => "L{n},Ash,ACME,{shares},1"))
+  expect "{report_on("2027-01-13").meetings[0]}"
+    == "M, ACME with record date 2027-01-20: 0 on their way, {total} still to recall, 0 too late"
+}
+
+test "the calendar has to cover a sent recall only if its loan has a meeting" {
+  write_book(["M,ACME,2027-01-04"], ["A,Ash,ACME,100,1,2026-12-30"], recalled_header)
+  refusal = "holidays.csv covers 2027-01-01 to 2027-02-15, but has to cover"
+  expect error_on("2027-01-04") == "{refusal} 2026-12-30 to 2027-01-04"
+
+  write("holidays.csv", sample + ["2026-12-26"])
+  expect outline(report_on("2027-01-04")) == ["M: A on its way; 100 0 0"]
+
+  write("holidays.csv", sample)
+  change("meetings.csv", "ACME", "BOLT")
+  expect report_on("2027-01-04").no_meeting.map(entry => entry.loan.id) == ["A"]
+
+  change("meetings.csv", "2027-01-04", "2027-02-16")
+  expect error_on("2027-01-04") == "{refusal} 2027-01-04 to 2027-02-16"
+}
+
+test "with no coming meeting, nothing needs covering" {
+  passed: List<Text> = ["M,ACME,2027-01-03"]
+  write_book(passed[..each(0, 1)], ["A,Ash,ACME,100,1,2026-12-30"], recalled_header)
+  write("holidays.csv", ["date"])
+  report = report_on("2027-01-04")
+  expect report.meetings.is_empty() and report.no_meeting.map(entry => entry.loan.id) == ["A"]
+}
+
+test "a bad meeting or loan is refused, with its file and line" {
+  write_first_case(["", "", "", "", "", ""])
+  (file, from, to, line) = each(
+    ("meetings.csv", "M0", "M3", 5),
+    ("meetings.csv", "BOLT", "", 3),
+    ("meetings.csv", "2027-02-10", "2027-02-30", 2),
+    ("loans.csv", "BOLT", "", 5),
+    ("loans.csv", "CORE,50,1,", "CORE,50,1,2027-01-14", 6),
+  )
+
+  change(file, from, to)
+  expect error_on("2027-01-13").starts_with("{file}, line {line}: ")
+}
+
+test "each problem comes before those that were there already" {
+  write_first_case()
+  change("loans.csv", "F,Ash", "F,Oak")
+  expect report_on("2027-01-13") fails NoNoticePeriod { borrower: "Oak", loan_id: "F" }
+  change("meetings.csv", "2027-02-10", "2027-02-16")
+  expect report_on("2027-01-13") fails DatesNotCovered { .. }
+
+  files: List<Text> = ["loans.csv", "gone.csv"]
+  expect report_on("2027-01-13", files) fails Unreadable { file: "gone.csv", .. }
+  change("loans.csv", "BOLT", "")
+  expect report_on("2027-01-13", files) fails Malformed { file: "loans.csv", line: 5, .. }
+  change("meetings.csv", "BOLT", "")
+  expect report_on("2027-01-13", files) fails Malformed { file: "meetings.csv", line: 3, .. }
+  change("holidays.csv", "2027-02-15", "soon")
+  expect report_on("2027-01-13", files) fails Malformed { file: "holidays.csv", line: 4, .. }
+}
+
+test "a recalled loan needs a notice period, even if no meeting is coming" {
+  write_book([], ["A,Oak,ACME,100,1,2027-01-12", "B,Yew,ACME,100,1,"], recalled_header)
+  expect report_on("2027-01-13") fails NoNoticePeriod { borrower: "Oak", loan_id: "A" }
+}
