@@ -34,6 +34,11 @@ Standing is Shown {
   fn text(self) -> Text { "{@loan}: {@answer} for {printable(@meeting_id)}" }
 }
 
+// The day of a recall that's to be sent.
+fn Standing.day(self, today: Date) -> Date {
+  if @answer is :due_on(date) { date } else { today }
+}
+
 // A coming meeting, its loans in the files' order, and their shares by answer. No list is long
 // enough for its shares to overflow an i128.
 pub data MeetingPlan {
@@ -58,6 +63,9 @@ pub data BookReport {
   meetings: List<MeetingPlan>,
   // Those of their loans that are due today or too late, in the same order.
   urgent: List<Standing>,
+  // Each loan that has a recall day, at the first meeting that gives its earliest one. They're in
+  // order of that day, and then in the files' order.
+  to_send: List<Standing>,
   // The loans that have no coming meeting, in the files' order.
   no_meeting: List<BookLoan>,
   // The meetings whose record dates are before today, in the file's order.
@@ -95,7 +103,7 @@ pub fn plan(
 
   passed = meetings.filter(meeting => not meeting.is_coming(today))
   days = days_needed(loans, meetings, today)
-    else return BookReport { meetings: [], urgent: [], no_meeting: loans, passed }
+    else return BookReport { meetings: [], urgent: [], to_send: [], no_meeting: loans, passed }
   planner = Planner { timetable: Timetable(calendar, days.first, days.last), notice_days, today }
 
   var coming = meetings.filter(meeting => meeting.is_coming(today))
@@ -103,9 +111,16 @@ pub fn plan(
   meetings_of = coming.group_by(meeting => meeting.security)
   plans = planner.plan_meetings(coming, loans)
 
+  var to_send = loans.filter_map(entry => {
+    planner.first_recall(entry, meetings_of.get(entry.loan.security) else [])
+  })
+
+  to_send.sort_by_int(standing => standing.day(today).day_number())
+
   BookReport {
     urgent: plans.flat_map(each => urgent_of(each.loans)),
     meetings: plans,
+    to_send,
     no_meeting: loans.filter(entry => not meetings_of.has(entry.loan.security)),
     passed,
   }
@@ -138,6 +153,16 @@ fn Planner.plan_meeting(self, meeting: Meeting, loans: [BookLoan]) -> MeetingPla
   }
 
   MeetingPlan { meeting, loans: standings, on_their_way, still_to_recall, too_late }
+}
+
+// The meetings are in order of record date, and a later one never gives an earlier day.
+fn Planner.first_recall(self, entry: BookLoan, meetings: [Meeting]) -> Standing? {
+  for meeting in meetings {
+    standing = @standing(entry, meeting)
+    if standing.answer is :due_today | :due_on(_) { return standing }
+  }
+
+  none
 }
 
 fn Planner.standing(self, entry: BookLoan, meeting: Meeting) -> Standing {

@@ -81,6 +81,9 @@ test "each loan is answered at each of its security's coming meetings" {
   ]
 
   expect listed(report.urgent) == "B too late for M1, C recall today for M1"
+  expect listed(report.to_send)
+    == "C recall today for M1, A recall by 2027-01-15 for M1, "
+      + "D recall by 2027-01-28 for M2, B recall by 2027-02-03 for M3"
   expect report.no_meeting.map(entry => entry.loan.id) == ["E", "F"]
   expect report.passed.map(meeting => meeting.id) == ["M0"]
 }
@@ -96,6 +99,7 @@ test "a loan that was recalled in time isn't too late the next day" {
   ]
 
   expect listed(report.urgent) == "B too late for M1"
+  expect listed(report.to_send) == "A recall by 2027-01-15 for M1, D recall by 2027-01-28 for M2"
 }
 
 test "the call for one record date ignores recalled_on" {
@@ -117,6 +121,7 @@ test "a recall counts from the first business day on or after it was sent" {
   report = report_on("2027-01-20")
   expect outline(report) == ["M: A on its way, B too late, C on its way, D too late; 500 0 1000"]
   expect listed(report.urgent) == "B too late for M, D too late for M"
+  expect report.to_send.is_empty()
 }
 
 test "a repeated row is two loans, at each of two meetings that give the same day" {
@@ -125,6 +130,15 @@ test "a repeated row is two loans, at each of two meetings that give the same da
   expect outline(report)
     == ["Y: A recall today, A recall today; 0 200 0", "X: A recall today, A recall today; 0 200 0"]
   expect report.urgent.map(each => each.meeting_id) == ["Y", "Y", "X", "X"]
+  expect listed(report.to_send) == "A recall today for Y, A recall today for Y"
+}
+
+test "recalls on one day are in the files' order, whatever their meetings' order" {
+  meetings: List<Text> = ["Z,BOLT,2027-01-21", "X,ACME,2027-01-20", "Y,BOLT,2027-01-21"]
+  write_book(meetings, ["B,Ash,BOLT,1,2", "A,Ash,ACME,1,1"])
+  write("more.csv", [loan_header, "C,Ash,BOLT,1,2"])
+  expect listed(report_on("2027-01-13", ["loans.csv", "more.csv"]).to_send)
+    == "B recall by 2027-01-15 for Z, A recall by 2027-01-15 for X, C recall by 2027-01-15 for Z"
 }
 
 test "totals are exact beyond 32 and 64 bits" {
