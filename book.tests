@@ -2,6 +2,7 @@ import system { FakeDisk }
 import ./calendar { DatesNotCovered }
 import ./helpers { date }
 import ./input { Malformed, Unreadable }
+import ./model { counted_book, is_covered }
 import ./recall
 
 with Fs, Disk, FileInfo, FileControl = FakeDisk.new()
@@ -207,4 +208,102 @@ test "each problem comes before those that were there already" {
 test "a recalled loan needs a notice period, even if no meeting is coming" {
   write_book([], ["A,Oak,ACME,100,1,2027-01-12", "B,Yew,ACME,100,1,"], recalled_header)
   expect report_on("2027-01-13") fails NoNoticePeriod { borrower: "Oak", loan_id: "A" }
+}
+
+// Days are drawn from either side of today, which is any day of one week.
+type Weekday = Int where 0 <= it <= 6
+type Offset = Int where -4 <= it <= 20
+type DaysAgo = Int where 0 <= it <= 9
+type Period = Int where 0 <= it <= 4
+
+table Security | symbol: Str {
+  acme         | "ACME"
+  lower_acme   | "acme"
+  bolt         | "BOLT"
+}
+
+data LoanRow { is_elm: Bool, security: Security, shares: Size, settlement: Period, sent: DaysAgo? }
+
+fn after(day: Date, days: Int) -> Date { day.plus_days(days) else panic("that's in 2026 or 2027") }
+
+fn write_meetings(rows: [(Security, Offset)], today: Date) -> List<Meeting> {
+  // The ids run backward, so that sorting by them wouldn't pass for the file's order.
+  meetings = List.filled_by(rows.size, n => {
+    Meeting { id: "M{999 - n}", security: rows[n].0.symbol, record_date: after(today, rows[n].1) }
+  })
+
+  lines = meetings.map(meeting => "{meeting.id},{meeting.security},{meeting.record_date}")
+  write("meetings.csv", [meeting_header] + lines)
+  meetings
+}
+
+fn write_loans(file: Str, rows: [LoanRow], today: Date) -> List<BookLoan> {
+  var loans = List<BookLoan>(), lines: List<Text> = [recalled_header]
+  for row in rows {
+    loan = Loan {
+      id: "L{row.shares % 3}",
+      borrower: if row.is_elm { "Elm" } else { "Ash" },
+      security: row.security.symbol,
+      shares: row.shares,
+      settlement_days: row.settlement,
+    }
+
+    recalled_on = row.sent.map(days => after(today, -days))
+    sent = recalled_on.map(day => "{day}") else ""
+    lines.push("{loan.id},{loan.borrower},{loan.security},{loan.shares},{row.settlement},{sent}")
+    loans.push(BookLoan { loan, recalled_on })
+  }
+
+  write(file, lines)
+  loans
+}
+
+fn write_holidays(holidays: [Date]) {
+  write("holidays.csv", ["date"] + holidays.map(day => "{day}"))
+}
+
+test "the book's report agrees with trying every loan, meeting and day" (
+  files: [List<LoanRow>; 2],
+  meeting_rows: List<(Security, Offset)>,
+  holiday_offsets: List<Offset>,
+  weekday: Weekday,
+) {
+  today = after(date("2026-12-28"), weekday)
+  loans = write_loans("a.csv", files[0], today) + write_loans("b.csv", files[1], today)
+  meetings = write_meetings(meeting_rows, today)
+
+  // The two Saturdays lie on either side of every offset, and change no answer.
+  holidays = holiday_offsets.map(offset => after(today, offset))
+  write_holidays(holidays + [date("2026-12-12"), date("2027-01-30")])
+
+  expect report_on("{today}", ["a.csv", "b.csv"])
+    == counted_book(loans, meetings, holidays, notice_periods(), today)
+}
+
+test "the book is refused exactly when a day that some answer rests on isn't covered" (
+  loan_rows: List<LoanRow>,
+  meeting_rows: List<(Security, Offset)>,
+  holiday_offsets: List<Offset>,
+) {
+  today = date("2027-01-04")
+  loans = write_loans("loans.csv", loan_rows, today)
+  meetings = write_meetings(meeting_rows, today)
+  holidays = holiday_offsets.map(offset => after(today, offset))
+  write_holidays(holidays)
+
+  var needed = Set<Date>()
+  for meeting in meetings.filter(meeting => meeting.record_date >= today) {
+    needed.extend(today.through(meeting.record_date))
+    for entry in loans.filter(entry => entry.loan.security == meeting.security) {
+      needed.extend((entry.recalled_on else today).through(today))
+    }
+  }
+
+  days = needed.keys()
+  if days.all(day => is_covered(day, holidays)) {
+    expect error_on("{today}") == "accepted"
+  } else {
+    sorted = days.sorted()
+    expect error_on("{today}").ends_with("has to cover {sorted[0]} to {sorted[days.size - 1]}")
+  }
 }

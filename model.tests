@@ -1,8 +1,9 @@
-// A plain model of a deadline. It counts forward on real dates, and tries every day as the recall
-// day, so it shares nothing with the countdown that it checks.
+// A plain model of a deadline, and of the whole book's report. It counts forward on real dates, and
+// tries every day as the recall day, so it shares nothing with the countdown that it checks.
 
 import time { Date }
 import ./answer { Answer }
+import ./book { BookLoan, BookReport, Meeting, MeetingPlan, Standing }
 import ./deadline { Deadline }
 
 pub fn counted_deadline(
@@ -41,6 +42,57 @@ pub fn counted_answer(
     :due_today => :due_today
     :due_on(day) => :due_on(day)
   }
+}
+
+// Goes through the days to put things in order, and tries every loan against every meeting.
+pub fn counted_book(
+  loans: [BookLoan],
+  meetings: [Meeting],
+  holidays: [Date],
+  notice_days: Map<Text, Size>,
+  today: Date,
+) -> BookReport {
+  var report = BookReport { meetings: [], urgent: [], to_send: [], no_meeting: [], passed: [] }
+  report.passed = meetings.filter(meeting => meeting.record_date < today)
+
+  days = today.through(meetings.map(meeting => meeting.record_date).max() else today)
+  var by_loan = List.filled(loans.size, List<Standing>())
+  for meeting in days.flat_map(day => meetings.filter(each => each.record_date == day)) {
+    var plan = MeetingPlan { meeting, loans: [], on_their_way: 0, still_to_recall: 0, too_late: 0 }
+    for n, entry in loans {
+      if entry.loan.security != meeting.security { continue }
+      (notice, settlement) = (notice_days[entry.loan.borrower], entry.loan.settlement_days)
+      answer =
+        counted_answer(today, meeting.record_date, holidays, notice, settlement, entry.recalled_on)
+      standing = Standing { loan: entry, meeting_id: meeting.id, answer }
+
+      plan.loans.push(standing)
+      by_loan[n].push(standing)
+      if answer is :on_its_way { plan.on_their_way += entry.loan.shares }
+      if answer is :due_today | :due_on(_) { plan.still_to_recall += entry.loan.shares }
+      if answer is :too_late { plan.too_late += entry.loan.shares }
+      if answer is :due_today | :too_late { report.urgent.push(standing) }
+    }
+
+    report.meetings.push(plan)
+  }
+
+  var is_sent = List.filled(loans.size, false)
+  for day in days {
+    due: Answer = if day == today { :due_today } else { :due_on(day) }
+    for n, standings in by_loan {
+      if not is_sent[n] and standings.first_where(each => each.answer == due) is some(standing) {
+        report.to_send.push(standing)
+        is_sent[n] = true
+      }
+    }
+  }
+
+  for n, entry in loans {
+    if by_loan[n].is_empty() { report.no_meeting.push(entry) }
+  }
+
+  report
 }
 
 pub fn is_covered(day: Date, holidays: [Date]) -> Bool {
