@@ -210,6 +210,24 @@ test "a recalled loan needs a notice period, even if no meeting is coming" {
   expect report_on("2027-01-13") fails NoNoticePeriod { borrower: "Oak", loan_id: "A" }
 }
 
+test "each part of the report is one line that's safe to print, whatever its text" (text: Name) {
+  day = date("2027-01-13")
+  meeting = Meeting { id: text, security: text, record_date: day }
+  loan = BookLoan {
+    loan: Loan { id: text, borrower: text, security: text, shares: 1, settlement_days: 1 },
+    recalled_on: day,
+  }
+
+  line = each(
+    "{meeting}",
+    "{loan}",
+    "{Standing { loan, meeting_id: text, answer: :on_its_way }}",
+    "{MeetingPlan { meeting, loans: [], on_their_way: 0, still_to_recall: 0, too_late: 0 }}",
+  )
+
+  expect not line.chars.any(char => char.is_unsafe_to_print())
+}
+
 // Days are drawn from either side of today, which is any day of one week.
 type Weekday = Int where 0 <= it <= 6
 type Offset = Int where -4 <= it <= 20

@@ -3,17 +3,24 @@
 use std::collections::BTreeMap;
 use std::error::Error;
 use std::ffi::OsString;
+use std::fmt::Display;
 use std::io::{self, BufWriter, Write};
 use std::process::ExitCode;
 
-use stet_recall::{parse_date, plan_recalls, stet, Recall, Report, TimeDate};
+use stet_recall::{parse_date, plan_book, plan_recalls, stet, BookReport, Report, TimeDate};
 
-const USAGE: &str =
-    "usage: portfolio TODAY RECORD_DATE HOLIDAY_FILE [--notice BORROWER=DAYS]... LOAN_FILE...";
+const USAGE: &str = "usage: portfolio TODAY (RECORD_DATE | --meetings MEETINGS_FILE) \
+                     HOLIDAY_FILE [--notice BORROWER=DAYS]... LOAN_FILE...";
+
+/// What the loans are planned against.
+enum Votes {
+    RecordDate(TimeDate),
+    MeetingsFile(String),
+}
 
 struct Options {
     today: TimeDate,
-    record_date: TimeDate,
+    votes: Votes,
     holiday_file: String,
     notice_days: BTreeMap<String, usize>,
     loan_files: Vec<String>,
@@ -34,8 +41,11 @@ fn read_notice(text: &str) -> Option<(String, usize)> {
 }
 
 fn read_options(args: &[String]) -> Result<Options, Box<dyn Error>> {
-    let [today, record_date, holiday_file, rest @ ..] = args else {
-        return Err(USAGE.into());
+    let has_meetings = args.get(1).is_some_and(|arg| arg == "--meetings");
+    let (today, votes, holiday_file, rest) = match (has_meetings, args) {
+        (true, [today, _, file, holiday_file, rest @ ..]) => (today, file, holiday_file, rest),
+        (false, [today, date, holiday_file, rest @ ..]) => (today, date, holiday_file, rest),
+        _ => return Err(USAGE.into()),
     };
 
     let mut notice_days = BTreeMap::new();
@@ -58,41 +68,68 @@ fn read_options(args: &[String]) -> Result<Options, Box<dyn Error>> {
 
     Ok(Options {
         today: read_date(today)?,
-        record_date: read_date(record_date)?,
+        votes: if has_meetings {
+            Votes::MeetingsFile(votes.clone())
+        } else {
+            Votes::RecordDate(read_date(votes)?)
+        },
         holiday_file: holiday_file.clone(),
         notice_days,
         loan_files,
     })
 }
 
-fn write_recalls(out: &mut impl Write, title: &str, recalls: &[Recall]) -> io::Result<()> {
-    writeln!(out, "{title} ({}):", recalls.len())?;
-    for recall in recalls {
-        writeln!(out, "  {recall}")?;
+fn write_list(out: &mut impl Write, title: &str, items: &[impl Display]) -> io::Result<()> {
+    writeln!(out, "{title} ({}):", items.len())?;
+    for item in items {
+        writeln!(out, "  {item}")?;
     }
     Ok(())
 }
 
 fn print_report(report: &Report) -> io::Result<()> {
     let mut out = BufWriter::new(io::stdout().lock());
-    write_recalls(&mut out, "All loans", &report.recalls)?;
-    write_recalls(&mut out, "Due today or too late", &report.urgent)?;
+    write_list(&mut out, "All loans", &report.recalls)?;
+    write_list(&mut out, "Due today or too late", &report.urgent)?;
+    out.flush()
+}
+
+fn print_book_report(report: &BookReport) -> io::Result<()> {
+    let mut out = BufWriter::new(io::stdout().lock());
+    writeln!(out, "Coming meetings ({}):", report.meetings.len())?;
+    for plan in &report.meetings {
+        writeln!(out, "  {plan}")?;
+        for standing in &plan.loans {
+            writeln!(out, "    {standing}")?;
+        }
+    }
+    write_list(&mut out, "Due today or too late", &report.urgent)?;
+    write_list(&mut out, "Recalls to send", &report.to_send)?;
+    write_list(&mut out, "Loans with no coming meeting", &report.no_meeting)?;
+    write_list(&mut out, "Passed meetings", &report.passed)?;
     out.flush()
 }
 
 async fn run() -> Result<(), Box<dyn Error>> {
     let args: Result<Vec<_>, _> = std::env::args_os().skip(1).map(read_arg).collect();
-    let options = read_options(&args?)?;
-    let report = plan_recalls(
-        &options.loan_files,
-        &options.holiday_file,
-        &options.record_date,
-        &options.notice_days,
-        &options.today,
-    )
-    .await?;
+    let Options {
+        today,
+        votes,
+        holiday_file,
+        notice_days,
+        loan_files,
+    } = &read_options(&args?)?;
 
-    print_report(&report).map_err(|error| format!("can't write the report: {error}"))?;
+    let printed = match votes {
+        Votes::RecordDate(date) => {
+            print_report(&plan_recalls(loan_files, holiday_file, date, notice_days, today).await?)
+        }
+        Votes::MeetingsFile(file) => {
+            print_book_report(&plan_book(loan_files, holiday_file, file, notice_days, today).await?)
+        }
+    };
+
+    printed.map_err(|error| format!("can't write the report: {error}"))?;
     Ok(())
 }
 

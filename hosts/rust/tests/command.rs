@@ -6,6 +6,9 @@ use std::os::unix::ffi::OsStrExt;
 use std::os::unix::net::UnixStream;
 use std::process::{Command, Output};
 
+const USAGE: &str = "usage: portfolio TODAY (RECORD_DATE | --meetings MEETINGS_FILE) \
+                     HOLIDAY_FILE [--notice BORROWER=DAYS]... LOAN_FILE...";
+
 fn command(args: &str) -> Command {
     let mut command = Command::new(env!("CARGO_BIN_EXE_portfolio"));
     command
@@ -66,6 +69,41 @@ Due today or too late (2):
 }
 
 #[test]
+fn prints_the_whole_report_for_a_meetings_file() {
+    let output = portfolio(
+        "2027-01-14 --meetings meetings.csv holidays.csv --notice Ash=1 --notice Elm=3 book.csv",
+    );
+    assert!(output.status.success());
+    assert_eq!(
+        String::from_utf8(output.stdout).unwrap(),
+        "\
+Coming meetings (4):
+  M1, ACME with record date 2027-01-20: 800 on their way, 12000 still to recall, 5000 too late
+    A, 12000 ACME with Ash: recall by 2027-01-15 for M1
+    B, 5000 ACME with Elm, recalled on 2027-01-13: too late for M1
+    C, 800 ACME with Elm, recalled on 2027-01-13: on its way for M1
+  M4, DUNE with record date 2027-01-20: 0 on their way, 0 still to recall, 0 too late
+  M2, BOLT with record date 2027-02-01: 0 on their way, 300 still to recall, 0 too late
+    D, 300 BOLT with Ash: recall by 2027-01-28 for M2
+  M3, ACME with record date 2027-02-10: 5800 on their way, 12000 still to recall, 0 too late
+    A, 12000 ACME with Ash: recall by 2027-02-08 for M3
+    B, 5000 ACME with Elm, recalled on 2027-01-13: on its way for M3
+    C, 800 ACME with Elm, recalled on 2027-01-13: on its way for M3
+Due today or too late (1):
+  B, 5000 ACME with Elm, recalled on 2027-01-13: too late for M1
+Recalls to send (2):
+  A, 12000 ACME with Ash: recall by 2027-01-15 for M1
+  D, 300 BOLT with Ash: recall by 2027-01-28 for M2
+Loans with no coming meeting (2):
+  E, 50 CORE with Ash
+  F, 70 acme with Ash
+Passed meetings (1):
+  M0, CORE with record date 2027-01-12
+"
+    );
+}
+
+#[test]
 fn every_file_is_passed_on_wherever_it_stands() {
     let output = portfolio(
         "2027-01-07 2027-01-20 holidays.csv loans-west.csv --notice Ash=1 loans-east.csv \
@@ -113,10 +151,16 @@ fn a_mistake_prints_a_message_and_no_report() {
             "2027-01-20 holidays.csv --notice Ash=3 --notice Ash=1 loans-east.csv",
             "Ash has two notice periods",
         ),
+        ("2027-01-20 holidays.csv --notice Ash=1", USAGE),
+        ("--meetings meetings.csv", USAGE),
+        ("--meetings meetings.csv holidays.csv", USAGE),
         (
-            "2027-01-20 holidays.csv --notice Ash=1",
-            "usage: portfolio TODAY RECORD_DATE HOLIDAY_FILE \
-             [--notice BORROWER=DAYS]... LOAN_FILE...",
+            "--meetings gone.csv holidays.csv book.csv",
+            "can't read gone.csv: missing",
+        ),
+        (
+            "--meetings meetings.csv holidays.csv --notice Ash=1 book.csv",
+            "no notice period for Elm, who has loan B",
         ),
     ] {
         assert_fails(portfolio(&format!("2027-01-13 {args}")), message);
@@ -125,11 +169,12 @@ fn a_mistake_prints_a_message_and_no_report() {
 
 #[test]
 fn a_report_that_cannot_be_written_is_an_error() {
-    let output = command("2027-01-13 2027-01-20 holidays.csv --notice Elm=3 loans-west.csv")
-        .stdout(closed_stream())
-        .output();
-    let message = "can't write the report: Broken pipe (os error 32)";
-    assert_fails(output.unwrap(), message);
+    for votes in ["2027-01-20", "--meetings meetings.csv"] {
+        let args = format!("2027-01-13 {votes} holidays.csv --notice Elm=3 loans-west.csv");
+        let output = command(&args).stdout(closed_stream()).output();
+        let message = "can't write the report: Broken pipe (os error 32)";
+        assert_fails(output.unwrap(), message);
+    }
 }
 
 #[test]

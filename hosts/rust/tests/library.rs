@@ -4,6 +4,7 @@ use std::collections::BTreeMap;
 use std::fmt::Write;
 
 use stet_recall::stet::{self, ErrorKind};
+use stet_recall::{plan_book, Answer};
 use stet_recall::{plan_recalls, DateRange, Deadline, PlanRecallsFailure, Report, TimeDate};
 
 type Outcome = Result<Report, stet::Error<PlanRecallsFailure>>;
@@ -173,4 +174,49 @@ fn a_thousand_files_and_a_calendar_of_a_million_rows() {
         assert_eq!(recall.deadline, Deadline::DueToday);
     }
     assert_eq!(report.urgent, report.recalls);
+}
+
+#[test]
+fn a_million_loans_and_5000_meetings_over_the_whole_range_of_dates() {
+    // The meetings are on the last days of the years from 9999 back to 5000. Each has 200 loans of
+    // the most shares that a loan can have, and half of those were recalled in the year 0.
+    let mut text = "meeting_id,security,record_date\n".to_string();
+    for i in 0..5000 {
+        writeln!(text, "M{i},S{i},{}-12-31", 9999 - i).unwrap();
+    }
+    let meetings = write_file("book-meetings.csv", &text);
+
+    let shares = 1_i128 << 56;
+    let mut text = HEADER.replace('\n', ",recalled_on\n");
+    for i in 0..1_000_000 {
+        let sent = if i < 500_000 { "0000-01-01" } else { "" };
+        writeln!(text, "L{i},Elm,S{},{shares},1,{sent}", i % 5000).unwrap();
+    }
+    let loans = [write_file("book-loans.csv", &text)];
+    let holidays = write_file("book-holidays.csv", "date\n0000-01-01\n9999-12-31\n");
+
+    let notice_days = BTreeMap::from([("Elm".to_string(), 1)]);
+    let today = january(13);
+    let call = plan_book(&loans, &holidays, &meetings, &notice_days, &today);
+    let outcome = stet::block_on(call);
+    for file in [&loans[0], &holidays, &meetings] {
+        std::fs::remove_file(file).unwrap();
+    }
+
+    let report = outcome.unwrap();
+    assert_eq!(report.meetings.len(), 5000);
+    for (i, plan) in report.meetings.iter().enumerate() {
+        assert_eq!(plan.meeting.id, format!("M{}", 4999 - i));
+        assert_eq!(plan.loans.len(), 200);
+        let totals = (plan.on_their_way, plan.still_to_recall, plan.too_late);
+        assert_eq!(totals, (100 * shares, 100 * shares, 0));
+    }
+    assert!(report.urgent.is_empty() && report.no_meeting.is_empty());
+
+    // The last record date is a Friday, and a holiday.
+    assert_eq!(report.to_send.len(), 500_000);
+    assert_eq!(report.to_send[0].loan.loan.id, "L504999");
+    let last = report.to_send.last().unwrap();
+    assert_eq!(last.loan.loan.id, "L995000");
+    assert_eq!(last.answer, Answer::DueOn(date(9999, 12, 28)));
 }
