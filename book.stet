@@ -27,6 +27,12 @@ BookLoan is Shown {
   }
 }
 
+pub spec fn were_sent_by(loans: [BookLoan], today: Date) -> Bool {
+  every entry in loans {
+    if entry.recalled_on is some(sent) { sent <= today }
+  }
+}
+
 // A loan's answer at one of its meetings.
 pub data Standing { loan: BookLoan, meeting_id: Name, answer: Answer }
 

@@ -4,6 +4,7 @@
 import csv
 import system
 import time { Date }
+import ./book { BookLoan, Meeting }
 import ./schedule { Loan }
 
 // Each record of a calendar gives one holiday, in order.
@@ -53,7 +54,85 @@ pub spec fn is_good_loan(header: [List<u8>], record: [List<u8>]) -> Bool {
     and is_count(cell(header, record, "settlement_days"))
 }
 
-spec fn has_loan_columns(header: [List<u8>]) -> Bool {
+// Each record of a loan file gives one loan for the whole book, in order.
+pub spec fn has_book_loans(text: [u8], loans: [BookLoan], today: Date) -> Bool {
+  is_sheet(text)
+    and has_book_columns(header(text))
+    and loans.size == records(text).size
+    and every i, entry in loans { is_book_loan(header(text), records(text)[i], entry, today) }
+}
+
+pub spec fn is_book_loan(
+  header: [List<u8>],
+  record: [List<u8>],
+  entry: BookLoan,
+  today: Date,
+) -> Bool {
+  is_loan(header, record, entry.loan)
+    and not is_blank(entry.loan.security)
+    and spells_recall(cell(header, record, "recalled_on"), entry.recalled_on, today)
+}
+
+pub spec fn spells_recall(cell: [u8], recalled_on: Date?, today: Date) -> Bool {
+  if recalled_on is some(date) { spells_date(cell, date) and date <= today } else { is_blank(cell) }
+}
+
+// Nothing is wrong with this loan file for the whole book, and it's written in the plain ways.
+pub spec fn is_good_book_file(text: [u8], today: Date) -> Bool {
+  is_good_loan_file(text) and has_book_columns(header(text)) and every record in records(text) {
+    not is_blank(cell(header(text), record, "security"))
+      and is_good_recall(cell(header(text), record, "recalled_on"), today)
+  }
+}
+
+pub spec fn is_good_recall(cell: [u8], today: Date) -> Bool {
+  is_blank(cell) or (time.parsed_date(cell) is some(date) and date <= today)
+}
+
+// Each record of a meetings file gives one meeting, in order, and no two have the same id.
+pub spec fn has_meetings(text: [u8], meetings: [Meeting]) -> Bool {
+  is_sheet(text)
+    and has_meeting_columns(header(text))
+    and meetings.size == records(text).size
+    and (every i, meeting in meetings { is_meeting(header(text), records(text)[i], meeting) })
+    and every i, meeting in meetings {
+      every j in 0..i { meetings[j].id != meeting.id }
+    }
+}
+
+pub spec fn is_meeting(header: [List<u8>], record: [List<u8>], meeting: Meeting) -> Bool {
+  meeting.id == cell(header, record, "meeting_id")
+    and meeting.security == cell(header, record, "security")
+    and spells_date(cell(header, record, "record_date"), meeting.record_date)
+}
+
+// Nothing is wrong with this meetings file, and its dates are written as YYYY-MM-DD.
+pub spec fn is_good_meetings_file(text: [u8]) -> Bool {
+  is_sheet(text) and has_meeting_columns(header(text)) and every i, record in records(text) {
+    is_good_meeting(header(text), record) and every j in 0..i {
+      cell(header(text), records(text)[j], "meeting_id") != cell(header(text), record, "meeting_id")
+    }
+  }
+}
+
+spec fn is_good_meeting(header: [List<u8>], record: [List<u8>]) -> Bool {
+  not is_blank(cell(header, record, "meeting_id"))
+    and not is_blank(cell(header, record, "security"))
+    and time.parsed_date(cell(header, record, "record_date")) is not none
+}
+
+spec fn has_meeting_columns(header: [List<u8>]) -> Bool {
+  has_column(header, "meeting_id")
+    and has_column(header, "security")
+    and has_column(header, "record_date")
+}
+
+spec fn has_book_columns(header: [List<u8>]) -> Bool {
+  has_loan_columns(header)
+    and (has_column(header, "recalled_on") or lacks_column(header, "recalled_on"))
+}
+
+pub spec fn has_loan_columns(header: [List<u8>]) -> Bool {
   has_column(header, "loan_id")
     and has_column(header, "borrower")
     and has_column(header, "security")
@@ -106,6 +185,10 @@ pub spec fn is_named(heading: [u8], name: [u8]) -> Bool {
 
 pub spec fn has_column(header: [List<u8>], name: [u8]) -> Bool {
   header.count(heading => is_named(heading, name)) == 1
+}
+
+pub spec fn lacks_column(header: [List<u8>], name: [u8]) -> Bool {
+  every heading in header { not is_named(heading, name) }
 }
 
 // The cell of `record` that's under the heading `name`, without the spaces around it.

@@ -64,11 +64,36 @@ pub fn read_loans(file: Str) -> List<Loan> fails Unreadable | Malformed {
 // Reads a loan file for the whole book, where each loan needs a security and may have been
 // recalled.
 pub fn read_book_loans(file: Str, today: Date) -> List<BookLoan> fails Unreadable | Malformed {
+  claim if succeeds { book.were_sent_by(result, today) }
+  claim if succeeds {
+    any io.read_text(path, _) returned text {
+      path == system.any_path(file) and contents.has_book_loans(text, result, today)
+    }
+  }
+
+  claim if fails {
+    is_unreadable(file) or any io.read_text(path, _) returned text {
+      path == system.any_path(file) and not contents.is_good_book_file(text, today)
+    }
+  }
+
   text = read_text(file)
   parse_book_loans(text, today) catch e { fail Malformed { file, line: e.line, reason: e.reason } }
 }
 
 pub fn read_meetings(file: Str) -> List<Meeting> fails Unreadable | Malformed {
+  claim if succeeds {
+    any io.read_text(path, _) returned text {
+      path == system.any_path(file) and contents.has_meetings(text, result)
+    }
+  }
+
+  claim if fails {
+    is_unreadable(file) or any io.read_text(path, _) returned text {
+      path == system.any_path(file) and not contents.is_good_meetings_file(text)
+    }
+  }
+
   text = read_text(file)
   parse_meetings(text) catch e { fail Malformed { file, line: e.line, reason: e.reason } }
 }
@@ -132,11 +157,24 @@ fn parse_loans(text: Str) -> List<Loan> fails BadLine {
 }
 
 fn parse_book_loans(text: Str, today: Date) -> List<BookLoan> fails BadLine {
+  claim terminates
+  claim if succeeds { contents.has_book_loans(text, result, today) }
+  claim if contents.is_good_book_file(text, today) { succeeds }
+
   var rows = Sheet.open(text), loans = List<BookLoan>()
   columns = LoanColumns.find(rows)
   recalled_on = rows.optional_column("recalled_on")
 
+  spec (header, records) = (contents.header(text), contents.records(text))
   while rows.next() {
+    invariant rows.headings() == header
+    invariant loans.size <= records.size and rows.remaining() == records[loans.size..]
+    invariant rows.is_csv() == contents.is_csv(csv.without_bom(text, true))
+
+    // Each record that has been passed gave the loan at its position.
+    invariant every i, entry in loans { contents.is_book_loan(header, records[i], entry, today) }
+
+    prove loans.size < records.size and rows.row() == records[loans.size]
     loan = columns.loan(rows)
     _ = rows.filled_text(columns.security)
     loans.push(BookLoan { loan, recalled_on: recall_date(rows, recalled_on, today) })
@@ -154,7 +192,18 @@ type LoanColumns {
   settlement_days: Column,
 }
 
+spec fn LoanColumns.are_in(self, headings: [List<u8>]) -> Bool {
+  @id.is_named_in("loan_id", headings)
+    and @borrower.is_named_in("borrower", headings)
+    and @security.is_named_in("security", headings)
+    and @shares.is_named_in("shares", headings)
+    and @settlement_days.is_named_in("settlement_days", headings)
+}
+
 fn LoanColumns.find(rows: Sheet) -> LoanColumns fails BadLine {
+  claim succeeds == contents.has_loan_columns(rows.headings())
+  claim if succeeds { result.are_in(rows.headings()) }
+
   LoanColumns {
     id: rows.column("loan_id"),
     borrower: rows.column("borrower"),
@@ -166,6 +215,10 @@ fn LoanColumns.find(rows: Sheet) -> LoanColumns fails BadLine {
 
 // Reads the loan on the current row.
 fn LoanColumns.loan(self, rows: Sheet) -> Loan fails BadLine {
+  proved require @are_in(rows.headings()) and rows.row().size == rows.headings().size
+  claim if succeeds { contents.is_loan(rows.headings(), rows.row(), result) }
+  claim if contents.is_good_loan(rows.headings(), rows.row()) { succeeds }
+
   Loan {
     id: rows.filled_text(@id),
     borrower: rows.filled_text(@borrower),
@@ -177,6 +230,16 @@ fn LoanColumns.loan(self, rows: Sheet) -> Loan fails BadLine {
 
 // Reads when the current row's loan was recalled, or returns none if it hasn't been.
 fn recall_date(rows: Sheet, recalled_on: Column?, today: Date) -> Date? fails BadLine {
+  proved require if recalled_on is some(column) {
+    column.name == "recalled_on" and rows.has_cell(column)
+  } else {
+    contents.lacks_column(rows.headings(), "recalled_on")
+  }
+
+  spec cell = contents.cell(rows.headings(), rows.row(), "recalled_on")
+  claim if succeeds { contents.spells_recall(cell, result, today) }
+  claim if contents.is_good_recall(cell, today) { succeeds }
+
   column = try recalled_on
   if rows.text(column).is_blank() { return none }
   date = rows.date(column)
@@ -185,12 +248,32 @@ fn recall_date(rows: Sheet, recalled_on: Column?, today: Date) -> Date? fails Ba
 }
 
 fn parse_meetings(text: Str) -> List<Meeting> fails BadLine {
+  claim terminates
+  claim if succeeds { contents.has_meetings(text, result) }
+  claim if contents.is_good_meetings_file(text) { succeeds }
+
   var rows = Sheet.open(text), meetings = List<Meeting>(), ids = Set<Text>()
   id = rows.column("meeting_id")
   security = rows.column("security")
   record_date = rows.column("record_date")
 
+  spec (header, records) = (contents.header(text), contents.records(text))
   while rows.next() {
+    invariant rows.headings() == header
+    invariant meetings.size <= records.size and rows.remaining() == records[meetings.size..]
+    invariant rows.is_csv() == contents.is_csv(csv.without_bom(text, true))
+
+    // Each record that has been passed gave the meeting at its position, with an id of its own.
+    invariant every i, meeting in meetings { contents.is_meeting(header, records[i], meeting) }
+    invariant every i, meeting in meetings {
+      every j in 0..i { meetings[j].id != meeting.id }
+    }
+
+    invariant every name: Text {
+      ids.has(name) == any meeting in meetings { meeting.id == name }
+    }
+
+    prove meetings.size < records.size and rows.row() == records[meetings.size]
     meeting = Meeting {
       id: rows.filled_text(id),
       security: rows.filled_text(security),

@@ -49,6 +49,10 @@ pub spec fn Column.is_in(self, headings: [List<u8>]) -> Bool {
   headings.find_where(heading => contents.is_named(heading, @name)) == @index
 }
 
+pub spec fn Column.is_named_in(self, name: [u8], headings: [List<u8>]) -> Bool {
+  @name == name and @is_in(headings)
+}
+
 const padding = ascii_set(" \t")
 const line_breaks = ascii_set("\r\n")
 const line_break_reason = "a cell has a line break, perhaps from a stray quote"
@@ -80,6 +84,16 @@ pub fn Sheet.column(self, name: Str) -> Column fails BadLine {
 
 // Finds a column that a file may leave out.
 pub fn Sheet.optional_column(self, name: Str) -> Column? fails BadLine {
+  spec is_absent = contents.lacks_column(@headings(), name)
+  claim succeeds == (is_absent or contents.has_column(@headings(), name))
+  claim if succeeds {
+    if result is some(column) {
+      column.name == name and column.is_in(@headings())
+    } else {
+      is_absent
+    }
+  }
+
   if not @header.any(heading => heading.trim().equals_no_case_ascii(name)) { return none }
   @column(name)
 }
@@ -195,7 +209,7 @@ pub fn Sheet.count(self, column: Column) -> Size fails BadLine {
 
 pub fn Sheet.date(self, column: Column) -> Date fails BadLine {
   proved require @has_cell(column)
-  claim if time.parsed_date(@cell(column)) is not none { succeeds }
+  claim if time.parsed_date(@cell(column)) is some(date) { succeeds and result == date }
   claim if succeeds { contents.spells_date(@cell(column), result) }
 
   cell = @text(column)
