@@ -28,12 +28,57 @@ Answer is Shown {
   }
 }
 
+// Whether this is the right answer for a loan whose recall takes `lead` business days. One that
+// hasn't been recalled is judged as it would be for that record date alone.
+pub spec fn Answer.is_right(
+  self,
+  calendar: Calendar,
+  lead: Int,
+  recalled_on: Date?,
+  today: Int,
+  record_day: Int,
+) -> Bool {
+  if recalled_on is some(sent) {
+    is_in_time = calendar.settles_in_time(time.epoch_day(sent), lead, record_day)
+    return if is_in_time { self is :on_its_way } else { self is :too_late }
+  }
+
+  match self {
+    :on_its_way => false
+    :too_late => Deadline.too_late.is_right(calendar, lead, today, record_day)
+    :due_today => Deadline.due_today.is_right(calendar, lead, today, record_day)
+    :due_on(date) => Deadline.due_on(date).is_right(calendar, lead, today, record_day)
+  }
+}
+
 // One countdown that serves every record date and every sent recall from `first` to `last`. A
 // countdown for each meeting would be too slow when thousands of them are far ahead.
-pub type Timetable { countdown: List<DayNumber> }
+pub type Timetable {
+  pub readonly calendar: Calendar,
+  pub readonly first: Date,
+  pub readonly last: Date,
+  countdown: List<DayNumber>,
+}
+  claim is_countdown(@countdown, @calendar, time.epoch_day(@first), time.epoch_day(@last))
+
+// The list has just the business days from `last` back to `first`, latest first.
+spec fn is_countdown(days: [DayNumber], calendar: Calendar, first: Int, last: Int) -> Bool {
+  (every day in days { first <= day <= last and calendar.is_business_day(day) })
+    and (every i, day in days {
+      every j in 0..i { days[j] > day }
+    })
+    and every day in first..last + 1 {
+      if calendar.is_business_day(day) {
+        any each in days { each == day }
+      }
+    }
+}
 
 pub fn Timetable.new(calendar: Calendar, first: Date, last: Date) -> Timetable {
-  Timetable { countdown: calendar.countdown(first.day_number(), last.day_number()) }
+  claim identical(result.calendar, calendar) and result.first == first and result.last == last
+
+  countdown = calendar.countdown(first.day_number(), last.day_number())
+  Timetable { calendar, first, last, countdown }
 }
 
 // The answer for a loan whose recall takes `lead` business days.
@@ -44,6 +89,16 @@ pub fn Timetable.answer(
   record_date: Date,
   today: Date,
 ) -> Answer {
+  proved require lead >= 0 and @first <= today and record_date <= @last
+  proved require if recalled_on is some(sent) { @first <= sent }
+  claim result.is_right(
+    @calendar,
+    lead,
+    recalled_on,
+    time.epoch_day(today),
+    time.epoch_day(record_date),
+  )
+
   day = @last_day(lead, record_date.day_number()) else return :too_late
   if recalled_on is some(sent) {
     return if sent.day_number() <= day { :on_its_way } else { :too_late }
@@ -55,6 +110,49 @@ pub fn Timetable.answer(
 
 // The last day to send a recall that takes `lead` business days, or none if that's before `first`.
 fn Timetable.last_day(self, lead: Int, record_day: DayNumber) -> DayNumber? {
+  proved require lead >= 0 and record_day <= time.epoch_day(@last)
+  claim if result is some(day) {
+    @calendar.is_business_day(day) and day >= time.epoch_day(@first)
+  }
+
+  claim every day: Int {
+    if day >= time.epoch_day(@first) {
+      @calendar.settles_in_time(day, lead, record_day) == (result is some(last) and day <= last)
+    }
+  }
+
   days_after = @countdown.partition_point(day => day > record_day)
+  spec first = time.epoch_day(@first)
+  spec left = @countdown[days_after..]
+  prove @countdown.is_partitioned(day => day > record_day)
+  prove is_countdown(left, @calendar, first, record_day)
+  prove every day: Int {
+    if day >= first {
+      @calendar.settles_in_time(day, lead, record_day) == (lead < left.size and day <= left[lead])
+    }
+  } by {
+    if day >= first { counts_down(left, @calendar, first, record_day, day, lead) }
+  }
+
   @countdown[days_after..].get(lead)
+}
+
+// Item n of a countdown is the last day to send a recall that takes n business days.
+proof fn counts_down(
+  days: [DayNumber],
+  calendar: Calendar,
+  first: Int,
+  last: Int,
+  day: Int,
+  lead: Int,
+) {
+  require is_countdown(days, calendar, first, last), day >= first, lead >= 0
+  decreases max(last + 1 - day, 0)
+
+  claim calendar.settles_in_time(day, lead, last) == (lead < days.size and day <= days[lead])
+
+  if day <= last {
+    counts_down(days, calendar, first, last, day + 1, lead)
+    if lead > 0 { counts_down(days, calendar, first, last, day + 1, lead - 1) }
+  }
 }

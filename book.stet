@@ -7,6 +7,7 @@ import ./answer { Answer, Timetable }
 import ./calendar { Calendar, DateRange }
 import ./message { printable }
 import ./schedule { Loan, Name, NoNoticePeriod }
+import ./terms { Terms }
 
 // A shareholder meeting, as one row of a meetings file gives it.
 pub data Meeting { id: Name, security: Name, record_date: Date }
@@ -24,12 +25,6 @@ BookLoan is Shown {
   fn text(self) -> Text {
     sent = if @recalled_on is some(date) { ", recalled on {date}" } else { "" }
     printable("{@loan.id}, {@loan.shares} {@loan.security} with {@loan.borrower}{sent}")
-  }
-}
-
-pub spec fn were_sent_by(loans: [BookLoan], today: Date) -> Bool {
-  every entry in loans {
-    if entry.recalled_on is some(sent) { sent <= today }
   }
 }
 
@@ -82,12 +77,30 @@ fn Meeting.is_coming(self, today: Date) -> Bool { @record_date >= today }
 
 // The days that the calendar has to cover, or none if no meeting is coming.
 pub fn days_needed(loans: [BookLoan], meetings: [Meeting], today: Date) -> DateRange? {
+  claim terminates
+  claim if result is some(days) {
+    terms.are_needed(days, loans, meetings, today)
+  } else {
+    every meeting in meetings { meeting.record_date < today }
+  }
+
   coming = meetings.filter(meeting => meeting.is_coming(today))
   last = try coming.map(meeting => meeting.record_date).max()
 
-  securities = Set.of(coming.map(meeting => meeting.security))
+  securities = coming_securities(meetings, today)
   var first = today
-  for entry in loans {
+  for at, entry in loans {
+    invariant first <= today
+    invariant every each in loans[..at] {
+      if terms.has_meeting(each, meetings, today) and each.recalled_on is some(sent) {
+        first <= sent
+      }
+    }
+
+    invariant first == today or any each in loans {
+      terms.has_meeting(each, meetings, today) and each.recalled_on == first
+    }
+
     if entry.recalled_on is some(sent) and sent < first and securities.has(entry.loan.security) {
       first = sent
     }
@@ -103,6 +116,12 @@ pub fn plan(
   notice_days: Map<Text, Size>,
   today: Date,
 ) -> BookReport fails NoNoticePeriod {
+  claim terminates
+  claim fails == loans.any(entry => not notice_days.has(entry.loan.borrower))
+  claim if succeeds {
+    Terms { calendar, notice_days, today }.is_right(result, loans, meetings)
+  }
+
   if loans.first_where(entry => not notice_days.has(entry.loan.borrower)) is some(entry) {
     fail NoNoticePeriod { borrower: entry.loan.borrower, loan_id: entry.loan.id }
   }
@@ -112,24 +131,35 @@ pub fn plan(
     else return BookReport { meetings: [], urgent: [], to_send: [], no_meeting: loans, passed }
   planner = Planner { timetable: Timetable(calendar, days.first, days.last), notice_days, today }
 
-  var coming = meetings.filter(meeting => meeting.is_coming(today))
-  coming.sort_by_int(meeting => meeting.record_date.day_number())
-  meetings_of = coming.group_by(meeting => meeting.security)
+  coming = coming_in_order(meetings, today)
   plans = planner.plan_meetings(coming, loans)
-
-  var to_send = loans.filter_map(entry => {
-    planner.first_recall(entry, meetings_of.get(entry.loan.security) else [])
-  })
-
-  to_send.sort_by_int(standing => standing.day(today).day_number())
+  securities = coming_securities(meetings, today)
 
   BookReport {
     urgent: plans.flat_map(each => urgent_of(each.loans)),
     meetings: plans,
-    to_send,
-    no_meeting: loans.filter(entry => not meetings_of.has(entry.loan.security)),
+    to_send: planner.recalls_to_send(coming, loans),
+    no_meeting: loans.filter(entry => not securities.has(entry.loan.security)),
     passed,
   }
+}
+
+fn coming_securities(meetings: [Meeting], today: Date) -> Set<Text> {
+  claim every entry: BookLoan {
+    result.has(entry.loan.security) == terms.has_meeting(entry, meetings, today)
+  }
+
+  Set.of(meetings.filter(meeting => meeting.is_coming(today)).map(meeting => meeting.security))
+}
+
+fn coming_in_order(meetings: [Meeting], today: Date) -> List<Meeting> {
+  claim terms.is_in_order(result, meetings.filter(meeting => meeting.record_date >= today))
+  claim every meeting in result { meeting.record_date >= today and meetings.has(meeting) }
+  claim every meeting in meetings {
+    if meeting.record_date >= today { result.has(meeting) }
+  }
+
+  meetings.filter(meeting => meeting.is_coming(today)).sorted_by(meeting => meeting.record_date)
 }
 
 fn urgent_of(standings: [Standing]) -> List<Standing> {
@@ -139,15 +169,59 @@ fn urgent_of(standings: [Standing]) -> List<Standing> {
 // What every answer depends on, besides its loan and its meeting.
 type Planner { timetable: Timetable, notice_days: Map<Text, Size>, today: Date }
 
+spec fn Planner.terms(self) -> Terms {
+  Terms { calendar: @timetable.calendar, notice_days: @notice_days, today: @today }
+}
+
+// The loan's borrower has a notice period, and the timetable has every day that its answer rests
+// on.
+spec fn Planner.can_answer(self, entry: BookLoan, meeting: Meeting) -> Bool {
+  @notice_days.has(entry.loan.borrower)
+    and @timetable.first <= (entry.recalled_on else @today)
+    and @timetable.first <= @today
+    and meeting.record_date <= @timetable.last
+}
+
+spec fn Planner.can_answer_all(self, coming: [Meeting], loans: [BookLoan]) -> Bool {
+  every meeting in coming {
+    every entry in loans {
+      if entry.loan.security == meeting.security { @can_answer(entry, meeting) }
+    }
+  }
+}
+
 fn Planner.plan_meetings(self, coming: [Meeting], loans: [BookLoan]) -> List<MeetingPlan> {
+  proved require @can_answer_all(coming, loans)
+  claim result.map(each => each.meeting) == coming
+  claim every each in result { @terms().is_right_plan(each, loans) }
+
   loans_of = loans.group_by(entry => entry.loan.security)
+  prove every meeting in coming {
+    (loans_of.get(meeting.security) else [])
+      == loans.filter(entry => entry.loan.security == meeting.security)
+  }
+
   coming.map(meeting => @plan_meeting(meeting, loans_of.get(meeting.security) else []))
 }
 
 fn Planner.plan_meeting(self, meeting: Meeting, loans: [BookLoan]) -> MeetingPlan {
+  proved require every entry in loans { @can_answer(entry, meeting) }
+  claim result.meeting == meeting and result.loans.map(standing => standing.loan) == loans
+  claim every standing in result.loans { @terms().is_right_standing(standing, meeting) }
+  claim terms.has_right_totals(result)
+
   var standings = List<Standing>()
   var on_their_way: i128 = 0, still_to_recall: i128 = 0, too_late: i128 = 0
-  for entry in loans {
+  for at, entry in loans {
+    invariant standings.map(each => each.loan) == loans[..at]
+    invariant every each in standings { @terms().is_right_standing(each, meeting) }
+    invariant on_their_way
+      == standings.sum(each => terms.shares_if(each, each.answer is :on_its_way))
+    invariant still_to_recall
+      == standings.sum(each => terms.shares_if(each, each.answer is :due_today | :due_on(_)))
+    invariant too_late == standings.sum(each => terms.shares_if(each, each.answer is :too_late))
+    invariant max(on_their_way, max(still_to_recall, too_late)) <= at * (1 << 56)
+
     standing = @standing(entry, meeting)
     match standing.answer {
       :on_its_way => on_their_way += entry.loan.shares
@@ -161,9 +235,41 @@ fn Planner.plan_meeting(self, meeting: Meeting, loans: [BookLoan]) -> MeetingPla
   MeetingPlan { meeting, loans: standings, on_their_way, still_to_recall, too_late }
 }
 
+fn Planner.recalls_to_send(self, coming: [Meeting], loans: [BookLoan]) -> List<Standing> {
+  proved require @can_answer_all(coming, loans)
+  claim @terms().are_right_recalls(result, loans, coming)
+
+  meetings_of = coming.group_by(meeting => meeting.security)
+  var recalls = List<Standing>()
+  for at, entry in loans {
+    invariant recalls.map(recall => recall.loan)
+      == loans[..at].filter(each => @terms().can_make_any(each, coming))
+    invariant every recall in recalls { @terms().is_right_recall(recall, coming) }
+
+    meetings = meetings_of.get(entry.loan.security) else []
+    prove meetings == coming.filter(meeting => meeting.security == entry.loan.security)
+    proof only_own_meetings_count(@terms(), entry, coming)
+    if @first_recall(entry, meetings) is some(recall) { recalls.push(recall) }
+  }
+
+  recalls.sort_by_int(recall => recall.day(@today).day_number())
+  recalls
+}
+
 // The meetings are in order of record date, and a later one never gives an earlier day.
 fn Planner.first_recall(self, entry: BookLoan, meetings: [Meeting]) -> Standing? {
-  for meeting in meetings {
+  proved require every meeting in meetings {
+    @can_answer(entry, meeting) and meeting.security == entry.loan.security
+  }
+
+  claim (result is not none) == @terms().can_make_any(entry, meetings)
+  claim if result is some(recall) {
+    recall.loan == entry and @terms().is_right_recall(recall, meetings)
+  }
+
+  for at, meeting in meetings {
+    invariant every each in meetings[..at] { not @terms().can_make(entry, each) }
+
     standing = @standing(entry, meeting)
     if standing.answer is :due_today | :due_on(_) { return standing }
   }
@@ -172,7 +278,24 @@ fn Planner.first_recall(self, entry: BookLoan, meetings: [Meeting]) -> Standing?
 }
 
 fn Planner.standing(self, entry: BookLoan, meeting: Meeting) -> Standing {
+  proved require @can_answer(entry, meeting)
+  claim result.loan == entry and @terms().is_right_standing(result, meeting)
+  claim (result.answer is :due_today | :due_on(_))
+    == (entry.recalled_on is none and @terms().is_in_time(entry, time.epoch_day(@today), meeting))
+
   lead = @notice_days[entry.loan.borrower] + entry.loan.settlement_days
   answer = @timetable.answer(lead, entry.recalled_on, meeting.record_date, @today)
   Standing { loan: entry, meeting_id: meeting.id, answer }
+}
+
+proof fn only_own_meetings_count(given: Terms, entry: BookLoan, meetings: [Meeting]) {
+  decreases meetings.size
+  claim meetings
+      .filter(meeting => meeting.security == entry.loan.security)
+      .filter(meeting => given.can_make(entry, meeting))
+    == meetings.filter(meeting => given.can_make(entry, meeting))
+
+  if meetings.size > 0 {
+    only_own_meetings_count(given, entry, meetings[..meetings.size - 1])
+  }
 }

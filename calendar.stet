@@ -99,6 +99,14 @@ pub fn Calendar.countdown(self, today: DayNumber, record_day: DayNumber) -> List
     }
   }
 
+  claim every i, day in result {
+    every j in 0..i { result[j] > day }
+  }
+
+  claim every day in today..record_day + 1 {
+    if @is_business_day(day) { result.has(day) }
+  }
+
   var days = List<DayNumber>()
   for day in reverse today..record_day + 1 {
     if Date.from_day_number(day).weekday() <= 5 and not @holidays.has(day) { days.push(day) }

@@ -64,7 +64,6 @@ pub fn read_loans(file: Str) -> List<Loan> fails Unreadable | Malformed {
 // Reads a loan file for the whole book, where each loan needs a security and may have been
 // recalled.
 pub fn read_book_loans(file: Str, today: Date) -> List<BookLoan> fails Unreadable | Malformed {
-  claim if succeeds { book.were_sent_by(result, today) }
   claim if succeeds {
     any io.read_text(path, _) returned text {
       path == system.any_path(file) and contents.has_book_loans(text, result, today)

@@ -1,0 +1,151 @@
+// Says what the whole book's report has to hold, for the claims of the code that makes it. Nothing
+// here is built.
+
+import time { Date }
+import ./book { BookLoan, BookReport, Meeting, MeetingPlan, Standing }
+import ./calendar { Calendar }
+
+// What a report is judged by, besides its loans and meetings.
+pub spec data Terms { calendar: Calendar, notice_days: Map<Text, Size>, today: Date }
+
+pub spec fn Terms.is_right(
+  self,
+  report: BookReport,
+  loans: [BookLoan],
+  meetings: [Meeting],
+) -> Bool {
+  coming = report.meetings.map(plan => plan.meeting)
+  is_in_order(coming, meetings.filter(meeting => meeting.record_date >= @today))
+    and (every plan in report.meetings { @is_right_plan(plan, loans) })
+    and report.urgent == report.meetings.flat_map(plan => urgent_loans(plan))
+    and @are_right_recalls(report.to_send, loans, coming)
+    and report.no_meeting == loans.filter(entry => not has_meeting(entry, meetings, @today))
+    and report.passed == meetings.filter(meeting => meeting.record_date < @today)
+}
+
+// `sorted` has the same meetings by record date, with ties in the order that they were given.
+pub spec fn is_in_order(sorted: [Meeting], given: [Meeting]) -> Bool {
+  sorted.sorted((a, b) => a.record_date < b.record_date)
+    and keeps_ties(sorted, given, (a, b) => a.record_date < b.record_date)
+}
+
+pub spec fn belongs(entry: BookLoan, meeting: Meeting, today: Date) -> Bool {
+  meeting.record_date >= today and entry.loan.security == meeting.security
+}
+
+pub spec fn has_meeting(entry: BookLoan, meetings: [Meeting], today: Date) -> Bool {
+  any meeting in meetings { belongs(entry, meeting, today) }
+}
+
+// The plan has each loan of its meeting's security once, in order.
+pub spec fn Terms.is_right_plan(self, plan: MeetingPlan, loans: [BookLoan]) -> Bool {
+  plan.loans.map(standing => standing.loan)
+      == loans.filter(entry => entry.loan.security == plan.meeting.security)
+    and (every standing in plan.loans { @is_right_standing(standing, plan.meeting) })
+    and has_right_totals(plan)
+}
+
+pub spec fn has_right_totals(plan: MeetingPlan) -> Bool {
+  plan.on_their_way == plan.loans.sum(each => shares_if(each, each.answer is :on_its_way))
+    and plan.still_to_recall
+      == plan.loans.sum(each => shares_if(each, each.answer is :due_today | :due_on(_)))
+    and plan.too_late == plan.loans.sum(each => shares_if(each, each.answer is :too_late))
+}
+
+pub spec fn shares_if(standing: Standing, is_counted: Bool) -> Int {
+  if is_counted { standing.loan.loan.shares } else { 0 }
+}
+
+pub spec fn urgent_loans(plan: MeetingPlan) -> List<Standing> {
+  plan.loans.filter(standing => standing.answer is :due_today | :too_late)
+}
+
+pub spec fn Terms.is_right_standing(self, standing: Standing, meeting: Meeting) -> Bool {
+  entry = standing.loan
+  notice = @notice_days.get(entry.loan.borrower) else return false
+  lead = notice + entry.loan.settlement_days
+  (today, record_day) = (time.epoch_day(@today), time.epoch_day(meeting.record_date))
+  standing.meeting_id == meeting.id
+    and standing.answer.is_right(@calendar, lead, entry.recalled_on, today, record_day)
+}
+
+// Whether a recall of this loan that's sent on `day` settles by the meeting's record date.
+pub spec fn Terms.is_in_time(self, entry: BookLoan, day: Int, meeting: Meeting) -> Bool {
+  notice = @notice_days.get(entry.loan.borrower) else return false
+  lead = notice + entry.loan.settlement_days
+  @calendar.settles_in_time(day, lead, time.epoch_day(meeting.record_date))
+}
+
+// The loan hasn't been recalled, and there's still time to for this meeting of its own.
+pub spec fn Terms.can_make(self, entry: BookLoan, meeting: Meeting) -> Bool {
+  entry.recalled_on is none
+    and entry.loan.security == meeting.security
+    and @is_in_time(entry, time.epoch_day(@today), meeting)
+}
+
+pub spec fn Terms.can_make_any(self, entry: BookLoan, meetings: [Meeting]) -> Bool {
+  any meeting in meetings { @can_make(entry, meeting) }
+}
+
+// Each loan that can still make a meeting is there once, and they're in order of day.
+pub spec fn Terms.are_right_recalls(
+  self,
+  recalls: [Standing],
+  loans: [BookLoan],
+  coming: [Meeting],
+) -> Bool {
+  is_permutation(
+    recalls.map(recall => recall.loan),
+    loans.filter(entry => @can_make_any(entry, coming)),
+  )
+    and (every recall in recalls { @is_right_recall(recall, coming) })
+    and recalls.sorted((a, b) => @day_of(a) < @day_of(b))
+}
+
+// It's the loan's answer at the first meeting that it can still make.
+pub spec fn Terms.is_right_recall(self, recall: Standing, coming: [Meeting]) -> Bool {
+  meeting = coming.filter(each => @can_make(recall.loan, each)).first() else return false
+  @is_right_standing(recall, meeting)
+}
+
+pub spec fn Terms.day_of(self, recall: Standing) -> Int {
+  time.epoch_day(if recall.answer is :due_on(date) { date } else { @today })
+}
+
+// The calendar covers every day that an answer rests on: those up to each coming record date, from
+// today and from each recall that was sent for that meeting.
+pub spec fn is_covered(
+  holidays: [Date],
+  loans: [BookLoan],
+  meetings: [Meeting],
+  today: Date,
+) -> Bool {
+  every meeting in meetings {
+    calendar.covers(holidays, today, meeting.record_date) and every entry in loans {
+      if belongs(entry, meeting, today) and entry.recalled_on is some(sent) {
+        calendar.covers(holidays, sent, meeting.record_date)
+      }
+    }
+  }
+}
+
+// These are the days from today, or from the earliest recall for a coming meeting, to the latest
+// record date.
+pub spec fn are_needed(
+  days: calendar.DateRange,
+  loans: [BookLoan],
+  meetings: [Meeting],
+  today: Date,
+) -> Bool {
+  days.first <= today <= days.last
+    and (every meeting in meetings { meeting.record_date <= days.last })
+    and (any meeting in meetings { meeting.record_date == days.last })
+    and (every entry in loans {
+      if has_meeting(entry, meetings, today) and entry.recalled_on is some(sent) {
+        days.first <= sent
+      }
+    })
+    and (days.first == today or any entry in loans {
+      has_meeting(entry, meetings, today) and entry.recalled_on == days.first
+    })
+}
