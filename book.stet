@@ -4,7 +4,7 @@ must only panic explicitly
 
 import time { Date }
 import ./answer { Answer, Timetable }
-import ./calendar { Calendar, DateRange }
+import ./calendar { Calendar, DateRange, DatesNotCovered }
 import ./message { printable }
 import ./schedule { Loan, Name, NoNoticePeriod }
 import ./terms { Terms }
@@ -75,8 +75,22 @@ pub data BookReport {
 
 fn Meeting.is_coming(self, today: Date) -> Bool { @record_date >= today }
 
+pub fn check_coverage(
+  file: Str,
+  holidays: [Date],
+  loans: [BookLoan],
+  meetings: [Meeting],
+  today: Date,
+) fails DatesNotCovered {
+  claim succeeds == terms.is_covered(holidays, loans, meetings, today)
+
+  days = days_needed(loans, meetings, today) else return
+  proof terms.needed_days_are_all_that_count(days, holidays, loans, meetings, today)
+  calendar.check_coverage(file, holidays, days.first, days.last)
+}
+
 // The days that the calendar has to cover, or none if no meeting is coming.
-pub fn days_needed(loans: [BookLoan], meetings: [Meeting], today: Date) -> DateRange? {
+fn days_needed(loans: [BookLoan], meetings: [Meeting], today: Date) -> DateRange? {
   claim terminates
   claim if result is some(days) {
     terms.are_needed(days, loans, meetings, today)

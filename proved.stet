@@ -1,9 +1,11 @@
 // The harms that a right deadline rules out, worded without the rule that defines it.
 
 import time { Date }
+import ./book { BookLoan, BookReport, Meeting, MeetingPlan, Standing }
 import ./calendar { Calendar }
 import ./contents
 import ./deadline { Deadline }
+import ./terms { Terms }
 
 // A date that the fund is given is never in the past, on a weekend or on a holiday.
 pub proof fn date_can_be_used(
@@ -95,4 +97,161 @@ pub proof fn listed_holiday_is_closed(text: Str, holidays: [Date], row: Size, da
   // That row's holiday is written the same way as `date`, and no two dates are.
   prove time.date_text(holidays[row]) == time.date_text(date)
   prove holidays[row] == date by { time.date_texts_sort_by_date(holidays[row], date) }
+}
+
+// A listed recall that's sent on its day has the shares back for every meeting that they could
+// still make. A day later, they'd miss one. No loan that has been recalled is listed.
+pub proof fn listed_recall_loses_no_vote(
+  given: Terms,
+  report: BookReport,
+  loans: [BookLoan],
+  meetings: [Meeting],
+  recall: Standing,
+) {
+  require given.is_right(report, loans, meetings), report.to_send.has(recall)
+
+  spec (entry, day, today) = (recall.loan, given.day_of(recall), time.epoch_day(given.today))
+
+  claim entry.recalled_on is none and recall.answer is :due_today | :due_on(_)
+  claim day >= today and given.calendar.is_business_day(day)
+  claim every meeting in meetings {
+    every other: Int {
+      if terms.belongs(entry, meeting, given.today)
+          and other >= today
+          and given.is_in_time(entry, other, meeting) {
+        given.is_in_time(entry, day, meeting)
+      }
+    }
+  }
+
+  claim any meeting in meetings {
+    terms.belongs(entry, meeting, given.today)
+      and meeting.id == recall.meeting_id
+      and given.is_in_time(entry, day, meeting)
+      and not given.is_in_time(entry, day + 1, meeting)
+  }
+
+  // The listed day is the last one for `first`, and no meeting that the loan can make is earlier.
+  spec coming = report.meetings.map(plan => plan.meeting)
+  spec open = coming.filter(each => given.can_make(entry, each))
+  prove given.is_right_recall(recall, coming)
+  spec first = open[0]
+  prove given.is_right_standing(recall, first) and given.can_make(entry, first)
+  due_day_is_the_last(given, recall, first)
+  coming_meetings_are_planned(given, report, loans, meetings)
+  prove meetings.has(first) and terms.belongs(entry, first, given.today)
+  prove every meeting in open { first.record_date <= meeting.record_date }
+  prove every meeting in meetings {
+    every other: Int {
+      if terms.belongs(entry, meeting, given.today)
+          and other >= today
+          and given.is_in_time(entry, other, meeting) {
+        given.is_in_time(entry, day, meeting)
+      }
+    }
+  } by {
+    spec lead = given.notice_days[entry.loan.borrower] + entry.loan.settlement_days
+    spec (first_day, record_day) =
+      (time.epoch_day(first.record_date), time.epoch_day(meeting.record_date))
+    more_time_is_harmless(given.calendar, other, lead, record_day, today, record_day)
+    prove given.can_make(entry, meeting)
+    prove open.has(meeting)
+    more_time_is_harmless(given.calendar, day, lead, first_day, day, record_day)
+  }
+}
+
+proof fn due_day_is_the_last(given: Terms, recall: Standing, meeting: Meeting) {
+  require given.is_right_standing(recall, meeting), given.can_make(recall.loan, meeting)
+
+  spec day = given.day_of(recall)
+
+  claim recall.answer is :due_today | :due_on(_)
+  claim day >= time.epoch_day(given.today) and given.calendar.is_business_day(day)
+  claim given.is_in_time(recall.loan, day, meeting)
+  claim not given.is_in_time(recall.loan, day + 1, meeting)
+}
+
+proof fn coming_meetings_are_planned(
+  given: Terms,
+  report: BookReport,
+  loans: [BookLoan],
+  meetings: [Meeting],
+) {
+  require given.is_right(report, loans, meetings)
+
+  spec coming = report.meetings.map(plan => plan.meeting)
+
+  claim every meeting in meetings {
+    if meeting.record_date >= given.today { coming.has(meeting) }
+  }
+
+  claim every meeting in coming { meetings.has(meeting) and meeting.record_date >= given.today }
+}
+
+// Sending a recall sooner, or having a later record date, never makes it late.
+proof fn more_time_is_harmless(
+  calendar: Calendar,
+  day: Int,
+  lead: Int,
+  record_day: Int,
+  sooner: Int,
+  later: Int,
+) {
+  require calendar.settles_in_time(day, lead, record_day)
+  require sooner <= day, later >= record_day, lead >= 0
+
+  claim calendar.settles_in_time(sooner, lead, later)
+}
+
+// No share is lost or counted twice.
+pub proof fn totals_add_up(
+  given: Terms,
+  report: BookReport,
+  loans: [BookLoan],
+  meetings: [Meeting],
+  plan: MeetingPlan,
+) {
+  require given.is_right(report, loans, meetings), report.meetings.has(plan)
+
+  claim plan.on_their_way + plan.still_to_recall + plan.too_late
+    == loans
+      .filter(entry => entry.loan.security == plan.meeting.security)
+      .sum(entry => entry.loan.shares)
+
+  prove given.is_right_plan(plan, loans)
+  prove plan.on_their_way + plan.still_to_recall + plan.too_late
+    == plan.loans.sum(standing => standing.loan.loan.shares)
+  prove plan.loans.sum(standing => standing.loan.loan.shares)
+    == plan.loans.map(standing => standing.loan).sum(entry => entry.loan.shares)
+}
+
+// A loan is listed as having no meeting exactly when it isn't under one.
+pub proof fn no_loan_is_left_out(
+  given: Terms,
+  report: BookReport,
+  loans: [BookLoan],
+  meetings: [Meeting],
+  entry: BookLoan,
+) {
+  require given.is_right(report, loans, meetings), loans.has(entry)
+
+  claim report.no_meeting.has(entry)
+    != any plan in report.meetings { plan.loans.map(standing => standing.loan).has(entry) }
+
+  coming_meetings_are_planned(given, report, loans, meetings)
+  prove every plan in report.meetings {
+    plan.loans.map(standing => standing.loan).has(entry)
+      == terms.belongs(entry, plan.meeting, given.today)
+  }
+
+  prove report.no_meeting.has(entry) != terms.has_meeting(entry, meetings, given.today)
+}
+
+// A loan is only on its way if a recall was sent that settles by the record date.
+pub proof fn loan_on_its_way_arrives(given: Terms, standing: Standing, meeting: Meeting) {
+  require given.is_right_standing(standing, meeting)
+
+  claim (standing.answer is :on_its_way)
+    == (standing.loan.recalled_on is some(sent)
+      and given.is_in_time(standing.loan, time.epoch_day(sent), meeting))
 }

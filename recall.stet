@@ -7,6 +7,7 @@ import ./book { BookLoan, BookReport }
 import ./calendar { Calendar, DatesNotCovered }
 import ./input { Malformed, Unreadable }
 import ./schedule { Loan, NoNoticePeriod, Report }
+import ./terms { Terms }
 
 // Reads the loan files and the holiday calendar, and finds the latest day to recall each loan so
 // that its shares settle by `record_date`.
@@ -90,17 +91,63 @@ export fn plan_book(
   notice_days: Map<Text, Size>,
   today: Date,
 ) waits -> BookReport fails Unreadable | Malformed | DatesNotCovered | NoNoticePeriod {
+  claim never panics
+  claim never uses files except [files.read]
+  claim if succeeds {
+    any input.read_holidays returned holidays {
+      any input.read_meetings returned meetings {
+        terms.is_covered(holidays, loans_read(), meetings, today)
+          and Terms { calendar: Calendar(holidays), notice_days, today }.is_right(
+            result,
+            loans_read(),
+            meetings,
+          )
+      }
+    }
+  }
+
+  // The files that are read are those that were given, and every loan file is, in order.
+  claim before input.read_holidays(file) { file == holiday_file }
+  claim before input.read_meetings(file) { file == meetings_file }
+  claim before input.read_book_loans(file, day) {
+    loan_files.get(input.read_book_loans.calls.size) == file and day == today
+  }
+
+  claim if succeeds { input.read_book_loans.calls.size == loan_files.size }
+
+  // No problem is passed over, and nothing else is refused.
+  claim fails
+    == (input.read_holidays failed _
+      or input.read_meetings failed _
+      or input.read_book_loans failed _
+      or book_lacks_coverage(today)
+      or loans_read().any(entry => not notice_days.has(entry.loan.borrower)))
+
   holidays = input.read_holidays(holiday_file)
   meetings = input.read_meetings(meetings_file)
 
   var loans = List<BookLoan>()
-  for file in loan_files { loans.append(input.read_book_loans(file, today)) }
+  for file in loan_files {
+    invariant loans == loans_read()
 
-  if book.days_needed(loans, meetings, today) is some(days) {
-    calendar.check_coverage(holiday_file, holidays, days.first, days.last)
+    loans.append(input.read_book_loans(file, today))
   }
 
+  book.check_coverage(holiday_file, holidays, loans, meetings, today)
   book.plan(loans, meetings, Calendar(holidays), notice_days, today)
+}
+
+// The loans of every file that `plan_book` has read, in order.
+spec fn loans_read() -> List<BookLoan> {
+  input.read_book_loans.calls.flat_map(call => call.result else [])
+}
+
+spec fn book_lacks_coverage(today: Date) -> Bool {
+  any input.read_holidays returned holidays {
+    any input.read_meetings returned meetings {
+      not terms.is_covered(holidays, loans_read(), meetings, today)
+    }
+  }
 }
 
 // Reads a date written as YYYY-MM-DD, as in the holiday calendar. Returns none for anything else.
