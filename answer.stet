@@ -124,8 +124,6 @@ fn Timetable.last_day(self, lead: Int, record_day: DayNumber) -> DayNumber? {
   days_after = @countdown.partition_point(day => day > record_day)
   spec first = time.epoch_day(@first)
   spec left = @countdown[days_after..]
-  prove @countdown.is_partitioned(day => day > record_day)
-  prove is_countdown(left, @calendar, first, record_day)
   prove every day: Int {
     if day >= first {
       @calendar.settles_in_time(day, lead, record_day) == (lead < left.size and day <= left[lead])

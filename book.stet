@@ -85,7 +85,6 @@ pub fn check_coverage(
   claim succeeds == terms.is_covered(holidays, loans, meetings, today)
 
   days = days_needed(loans, meetings, today) else return
-  proof terms.needed_days_are_all_that_count(days, holidays, loans, meetings, today)
   calendar.check_coverage(file, holidays, days.first, days.last)
 }
 
@@ -226,16 +225,7 @@ fn Planner.plan_meeting(self, meeting: Meeting, loans: [BookLoan]) -> MeetingPla
 
   var standings = List<Standing>()
   var on_their_way: i128 = 0, still_to_recall: i128 = 0, too_late: i128 = 0
-  for at, entry in loans {
-    invariant standings.map(each => each.loan) == loans[..at]
-    invariant every each in standings { @terms().is_right_standing(each, meeting) }
-    invariant on_their_way
-      == standings.sum(each => terms.shares_if(each, each.answer is :on_its_way))
-    invariant still_to_recall
-      == standings.sum(each => terms.shares_if(each, each.answer is :due_today | :due_on(_)))
-    invariant too_late == standings.sum(each => terms.shares_if(each, each.answer is :too_late))
-    invariant max(on_their_way, max(still_to_recall, too_late)) <= at * (1 << 56)
-
+  for entry in loans {
     standing = @standing(entry, meeting)
     match standing.answer {
       :on_its_way => on_their_way += entry.loan.shares

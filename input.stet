@@ -166,7 +166,6 @@ fn parse_book_loans(text: Str, today: Date) -> List<BookLoan> fails BadLine {
 
   spec (header, records) = (contents.header(text), contents.records(text))
   while rows.next() {
-    invariant rows.headings() == header
     invariant loans.size <= records.size and rows.remaining() == records[loans.size..]
     invariant rows.is_csv() == contents.is_csv(csv.without_bom(text, true))
 

@@ -134,9 +134,7 @@ pub proof fn listed_recall_loses_no_vote(
   // The listed day is the last one for `first`, and no meeting that the loan can make is earlier.
   spec coming = report.meetings.map(plan => plan.meeting)
   spec open = coming.filter(each => given.can_make(entry, each))
-  prove given.is_right_recall(recall, coming)
   spec first = open[0]
-  prove given.is_right_standing(recall, first) and given.can_make(entry, first)
   due_day_is_the_last(given, recall, first)
   coming_meetings_are_planned(given, report, loans, meetings)
   prove meetings.has(first) and terms.belongs(entry, first, given.today)
@@ -155,7 +153,6 @@ pub proof fn listed_recall_loses_no_vote(
       (time.epoch_day(first.record_date), time.epoch_day(meeting.record_date))
     more_time_is_harmless(given.calendar, other, lead, record_day, today, record_day)
     prove given.can_make(entry, meeting)
-    prove open.has(meeting)
     more_time_is_harmless(given.calendar, day, lead, first_day, day, record_day)
   }
 }
@@ -219,8 +216,6 @@ pub proof fn totals_add_up(
       .sum(entry => entry.loan.shares)
 
   prove given.is_right_plan(plan, loans)
-  prove plan.on_their_way + plan.still_to_recall + plan.too_late
-    == plan.loans.sum(standing => standing.loan.loan.shares)
   prove plan.loans.sum(standing => standing.loan.loan.shares)
     == plan.loans.map(standing => standing.loan).sum(entry => entry.loan.shares)
 }

@@ -149,19 +149,3 @@ pub spec fn are_needed(
       has_meeting(entry, meetings, today) and entry.recalled_on == days.first
     })
 }
-
-pub proof fn needed_days_are_all_that_count(
-  days: calendar.DateRange,
-  holidays: [Date],
-  loans: [BookLoan],
-  meetings: [Meeting],
-  today: Date,
-) {
-  require are_needed(days, loans, meetings, today)
-  claim calendar.covers(holidays, days.first, days.last)
-    == is_covered(holidays, loans, meetings, today)
-
-  spec (first, last) = (time.epoch_day(days.first), time.epoch_day(days.last))
-  prove if is_covered(holidays, loans, meetings, today) { calendar.covers_day(holidays, last) }
-  prove if is_covered(holidays, loans, meetings, today) { calendar.covers_day(holidays, first) }
-}
