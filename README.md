@@ -2,6 +2,8 @@
 
 A library for Rust. It reads a fund's loan files and a holiday calendar, and finds the latest day to recall each loan so that the shares are back by a proxy vote's record date. It also lists the loans that are due today or already too late.
 
+`plan_recalls` does that for one record date. `plan_book` does it for a list of meetings, and counts the recalls that you've already sent.
+
 ## Try it
 
     stet release recall.stet --lib rust -o dist/rust
@@ -52,22 +54,68 @@ fn main() -> Result<(), Box<dyn std::error::Error>> {
 - A recall or an error prints as one line, with any line break or control character escaped, as in `\u{1b}`. Its fields keep the file's own text.
 - The future runs on any executor, but reading a file blocks the thread that polls it. A million loans take up to about 2 seconds and 800 MB, so give a large job a thread of its own.
 
+## Plan the whole book
+
+Give `--meetings FILE` in place of the record date:
+
+    cargo run --quiet --manifest-path hosts/rust/Cargo.toml -- \
+      2027-01-14 --meetings sample/meetings.csv sample/holidays.csv \
+      --notice Ash=1 --notice Elm=3 sample/book.csv
+
+It prints this, with three of the meetings left out here:
+
+    Coming meetings (4):
+      M1, ACME with record date 2027-01-20: 800 on their way, 12000 still to recall, 5000 too late
+        A, 12000 ACME with Ash: recall by 2027-01-15 for M1
+        B, 5000 ACME with Elm, recalled on 2027-01-13: too late for M1
+        C, 800 ACME with Elm, recalled on 2027-01-13: on its way for M1
+    Due today or too late (1):
+      B, 5000 ACME with Elm, recalled on 2027-01-13: too late for M1
+    Recalls to send (2):
+      A, 12000 ACME with Ash: recall by 2027-01-15 for M1
+      D, 300 BOLT with Ash: recall by 2027-01-28 for M2
+    Loans with no coming meeting (2):
+      E, 50 CORE with Ash
+      F, 70 acme with Ash
+    Passed meetings (1):
+      M0, CORE with record date 2027-01-12
+
+A meeting is coming if its record date is today or later. A loan belongs to every coming meeting whose security matches its own exactly, including case, so look through the last two lists for typos.
+
+From Rust, await `plan_book(&loan_files, holiday_file, meetings_file, &notice_days, &today)`. Its report has:
+
+| Field | What it holds |
+|-|-|
+| `meetings` | The coming meetings by record date, with ties in the file's order. Each has its `loans` in the files' order, and the shares that are `on_their_way`, `still_to_recall` and `too_late` |
+| `urgent` | Each loan that's due today or too late, at each meeting where it is, in that same order |
+| `to_send` | Each loan that has a recall day, once, with its earliest day and the first meeting that gives it. They're in order of day, and then in the files' order |
+| `no_meeting`, `passed` | The loans with no coming meeting, and the meetings that have passed, in their files' order |
+
+- The items of `loans`, `urgent` and `to_send` have a `loan`, a `meeting_id` and an `answer`. A recalled loan is `OnItsWay` or `TooLate`. Any other is `TooLate`, `DueToday` or `DueOn(date)`, as `plan_recalls` would say.
+- A total is an exact `i128`, so its limit is 2^127 - 1. A loan has at most 2^56 shares, and no book that fits in memory can reach that limit. So there's no error for it.
+- The call fails in the same four ways as `plan_recalls`. You get only the first problem: the calendar file's, the meetings file's, each loan file's in order, coverage, and then a missing notice period. Every borrower needs one, even for a loan with no meeting.
+- A million loans and 5,000 meetings for different securities take about 7 seconds, printing included, and up to 2 GB. Both grow with the pairs of loan and meeting, so a loan that has two meetings counts twice.
+
 ## The files
 
-Both are UTF-8 CSV with a header. Columns are found by name, and any others are ignored. So are blank rows.
+All are UTF-8 CSV with a header. Columns are found by name, and any others are ignored. So are blank rows.
 
 | File | Columns |
 |-|-|
 | Loans | `loan_id`, `borrower`, `security`, `shares`, and `settlement_days` in business days |
-| Holidays | `date`, as YYYY-MM-DD. It has to list every holiday from today to the record date |
+| Loans, for `plan_book` | The same, but `security` can't be blank. There may also be `recalled_on`, the date on which a recall was sent. It can't be after today, and blank means not recalled. `plan_recalls` ignores it |
+| Meetings | `meeting_id`, `security` and `record_date`, as YYYY-MM-DD. None can be blank, and an id can't repeat |
+| Holidays | `date`, as YYYY-MM-DD. It has to list every holiday on the days that it has to cover |
 
-A row is one line. A line break (LF or CR) inside any cell makes the file `Malformed`, at the line where that row starts, since two stray quotes such as ditto marks would otherwise join rows and lose a loan or a holiday. That goes for the header, ignored columns and blank rows, so **a real note of several lines is refused too.** Quoted commas, doubled quotes and CRLF line ends are fine.
+A row is one line. A line break (LF or CR) inside any cell makes the file `Malformed`, at the line where that row starts, since two stray quotes such as ditto marks would otherwise join rows and lose a loan, a meeting or a holiday. That goes for the header, ignored columns and blank rows, so **a real note of several lines is refused too.** Quoted commas, doubled quotes and CRLF line ends are fine.
 
 ### What a calendar covers
 
 A calendar covers the days from the earliest date that it lists to the latest, both included, whatever the order of its rows. One with no dates covers nothing.
 
-Unless it covers every day from today to the record date, the call fails with `DatesNotCovered`, even if there are no loans. That error has the `file`, the first and last dates that are `listed` in it, if any, and your `today` and `record_date`. If the record date is before today, no day needs covering, and every loan is too late.
+Unless it covers every day from today to the record date, `plan_recalls` fails with `DatesNotCovered`, even if there are no loans. That error has the `file`, the first and last dates that are `listed` in it, if any, and your `today` and `record_date`. If the record date is before today, no day needs covering, and every loan is too late.
+
+For `plan_book`, it has to cover every day up to the latest record date. That starts from today or, if it's earlier, from the earliest `recalled_on` of a loan that has a meeting. The error has those two dates in `today` and `record_date`, so **its `today` may be that recall's day.** With no coming meeting, nothing needs covering.
 
 To vouch for days before your first holiday or after your last, list a Saturday or a Sunday. It counts for coverage, and changes no deadline. This row extends the sample calendar, which ends on February 15:
 
@@ -77,7 +125,7 @@ To vouch for days before your first holiday or after your last, list a Saturday 
 
 ## What's proved
 
-For any files, dates and periods:
+Of `plan_recalls`, for any files, dates and periods:
 
 - The report has one loan for each row of each loan file, in order, with that row's text, and its counts where they're plain digits. Only the header and blank rows are left out.
 - The holidays are the dates on the calendar's rows, however many there are. None is lost or added.
@@ -92,15 +140,30 @@ For any files, dates and periods:
 - `parse_date` reads exactly the real dates that are written as YYYY-MM-DD.
 - `plan_recalls` changes no file. Neither it nor `parse_date` panics, unless memory or stack runs out.
 
-The proofs start from the text that each read of a file returned, and end at the report. They rely on the claims of Stet's own packages, such as how `csv` splits text into cells. contents.stet says what a file's text is taken to mean.
+Of `plan_book`, likewise:
+
+- Each row of each file gives one holiday, meeting or loan, as above, and a loan is recalled on the date in its row, if there is one.
+- The report has each coming meeting once, by record date and with ties in the file's order. It lists the others as passed.
+- Every loan is under each of its meetings exactly once, in the files' order, or else listed as having none.
+- A recalled loan is on its way exactly when that recall settles by the record date, and is otherwise too late. Any other loan's answer meets the rules for a deadline above.
+- Each total is the sum of the shares that have its answer, and a meeting's three add up to its loans' shares. None overflows.
+- The urgent list has exactly the pairs that are due today or too late, in the meetings' order.
+- The recalls to send have each loan that hasn't been recalled and can still make a meeting, once, and no other. They're in order of day, and each names the first meeting that its loan can make.
+- A recall that's sent on its listed day settles for every meeting that the loan could still make. A day later, it would miss the meeting that's named.
+- There's no report unless the calendar covers every day up to each coming record date, from today and from each recall that was sent for one of that meeting's loans.
+- There's no report for the faults above, or if a meeting's id repeats, one of its cells or a loan's security is blank, or a recall is dated after today. If nothing is wrong, and counts and dates are written in the plain ways above, there is a report.
+- It changes no file, and its parsing and planning never hang. It doesn't panic, unless memory or stack runs out.
+
+The proofs start from the text that each read of a file returned, and end at the report. They rely on the claims of Stet's own packages, such as how `csv` splits text into cells. contents.stet says what a file's text is taken to mean, and terms.stet says what a right report of the whole book is.
 
 Only tested:
 
-- Counts that aren't plain digits, or that are 2^63 or more: `5.0` is read as 5, and `T+1` is refused. Likewise what may follow a holiday's date, such as `00:00:00`.
+- Counts that aren't plain digits, or that are 2^63 or more: `5.0` is read as 5, and `T+1` is refused. Likewise what may follow a date, such as `00:00:00`.
 - That the rows are the file's lines, one for one. The proofs only say that no cell holds a line break.
+- That recalls to send on the same day are in the files' order.
 - Which error you get, and the file, line, dates and words in it.
-- The words that a recall or a deadline prints as and what's escaped in them, the Rust crate around the library, and the portfolio program.
+- The words that each part of a report prints as and what's escaped in them, the Rust crate around the library, and the portfolio program.
 
-The tests also compare whole reports with a plain count forward from every day, and run a million loans, a thousand files and a million holiday rows from Rust.
+The tests also compare whole reports with a plain count forward from every day, and run a million loans, 5,000 meetings, a thousand files and a million holiday rows from Rust.
 
 Dates and notice periods from Rust are checked on every call. Nothing checks that the calendar lists every holiday between its first and last dates.

@@ -186,8 +186,7 @@ spec fn Planner.terms(self) -> Terms {
   Terms { calendar: @timetable.calendar, notice_days: @notice_days, today: @today }
 }
 
-// The loan's borrower has a notice period, and the timetable has every day that its answer rests
-// on.
+// The loan's borrower has a notice period, and the timetable has every day that its answer needs.
 spec fn Planner.can_answer(self, entry: BookLoan, meeting: Meeting) -> Bool {
   @notice_days.has(entry.loan.borrower)
     and @timetable.first <= (entry.recalled_on else @today)
