@@ -1,20 +1,22 @@
 # Notes
 
 ## Open questions
-None.
+- What should the send day be when the margin reaches back before today? The ticket doesn't say, and counting back in full would give a date in the past, against rule 4. For now it's today or, if today is a weekend or a holiday, the next business day (rule 3). Nothing in the entry says that part of the margin is gone.
 
 ## Rules that must always hold
 1. If I recall on the day that I'm given, my shares are back by the record date.
-2. If I waited one more day, they wouldn't be.
-3. A weekend or a holiday never counts as a business day, and is never my recall day.
+2. If I waited one day past my deadline, they wouldn't be.
+3. A weekend or a holiday never counts as a business day, and is never my deadline or my send day.
 4. I'm never given a date in the past. A loan is too late exactly when no recall from today on would settle in time, unless `plan_book` finds it on its way.
 5. Every loan in every file gets an answer, and the urgent list has exactly those that are due today or too late. In `plan_book`, every loan is under each of its meetings exactly once, or listed as having none.
 6. Nothing is guessed or skipped. If a file or a row can't be read, or a borrower has no notice period, I get an error that says where, and no report.
 7. I'm never told to recall, today or later, unless the calendar covers every day from today to the record date. Nor am I told that a recall is on its way, unless it covers every day from when that was sent.
 8. In any file that's accepted, each line below the header that isn't blank is exactly one loan, one meeting or one calendar date.
-9. If I send each listed recall on its day, the shares are back for every meeting that they could still make. A day later, they'd miss one.
+9. If I send each listed recall on its deadline, the shares are back for every meeting that they could still make. A day later, they'd miss one.
 10. "On its way" means that the recall I sent settles by that record date. A recalled loan is never listed to send again.
 11. A meeting's three totals add up to its loans' shares.
+12. If I send a recall on its send day, the shares are back for every meeting that its deadline would make.
+13. A margin never changes a deadline, an answer or a total.
 
 ## Other rules
 - The weekend is Saturday and Sunday, and one calendar serves for both notice and settlement.
@@ -48,3 +50,8 @@ None.
 - Totals are exact. They're held in 128 bits, so none is ever too large.
 - If any meeting is coming, the calendar has to cover up to the latest record date, from today or from the earliest `recalled_on` of a loan that has a meeting. Otherwise nothing needs covering.
 - `plan_book` reports only the first problem: the calendar file's, the meetings file's, each loan file's in order, days that aren't covered, and then a missing notice period.
+
+### The margin
+- With a margin, each recall to send has a send day, which is that many business days before its deadline. If that's before today, it's the first business day from today on. Entries in the other lists have none.
+- A margin has no upper limit, and never makes the calendar cover more days.
+- `--margin` takes digits, as `--notice` does, so `2.0` is refused. It may be given once, and only with `--meetings`.
