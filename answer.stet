@@ -1,4 +1,4 @@
-// Decides where one loan stands at one of many meetings.
+// Decides where one loan stands at one of many meetings, and when to send its recall.
 
 must only panic explicitly
 
@@ -48,6 +48,21 @@ pub spec fn Answer.is_right(
     :too_late => Deadline.too_late.is_right(calendar, lead, today, record_day)
     :due_today => Deadline.due_today.is_right(calendar, lead, today, record_day)
     :due_on(date) => Deadline.due_on(date).is_right(calendar, lead, today, record_day)
+  }
+}
+
+// The day to send a recall, so as to leave a margin before its deadline.
+pub type SendDay =
+  | today
+  // This day, which is after today.
+  | on(Date)
+
+SendDay is Shown {
+  fn text(self) -> Text {
+    match self {
+      :today => "send today"
+      :on(date) => "send on {date}"
+    }
   }
 }
 
@@ -106,6 +121,18 @@ pub fn Timetable.answer(
 
   if day < today.day_number() { return :too_late }
   if day == today.day_number() { :due_today } else { :due_on(Date.from_day_number(day)) }
+}
+
+// The business day that's `margin` of them before `deadline`, which is one itself. If that day has
+// passed, it's the first business day that's left.
+pub fn Timetable.send_day(self, deadline: Date, margin: u64, today: Date) -> SendDay {
+  // The business days from the deadline back to today.
+  start = @countdown.partition_point(day => day > deadline.day_number())
+  end = @countdown.partition_point(day => day >= today.day_number())
+  left = @countdown[start..end]
+
+  day = left[Int(min(margin, u64(left.size - 1)))]
+  if day == today.day_number() { :today } else { :on(Date.from_day_number(day)) }
 }
 
 // The last day to send a recall that takes `lead` business days, or none if that's before `first`.

@@ -2,7 +2,7 @@
 // tries every day as the recall day, so it shares nothing with the countdown that it checks.
 
 import time { Date }
-import ./answer { Answer }
+import ./answer { Answer, SendDay }
 import ./book { BookLoan, BookReport, Meeting, MeetingPlan, Standing }
 import ./deadline { Deadline }
 
@@ -42,6 +42,16 @@ pub fn counted_answer(
     :due_today => :due_today
     :due_on(day) => :due_on(day)
   }
+}
+
+// The first business day from today on that's no more than `margin` of them before the deadline.
+pub fn counted_send_day(today: Date, deadline: Date, holidays: [Date], margin: Int) -> SendDay {
+  var day = first_open_day(today, holidays)
+  while business_days_after(day, margin, holidays) < deadline {
+    day = business_days_after(day, 1, holidays)
+  }
+
+  if day == today { :today } else { :on(day) }
 }
 
 // Goes through the days to put things in order, and tries every loan against every meeting.
