@@ -3,7 +3,7 @@
 must only panic explicitly
 
 import time { Date }
-import ./answer { Answer, Timetable }
+import ./answer { Answer, SendDay, Timetable }
 import ./calendar { Calendar, DateRange, DatesNotCovered }
 import ./message { printable }
 import ./schedule { Loan, Name, NoNoticePeriod }
@@ -29,13 +29,22 @@ BookLoan is Shown {
 }
 
 // A loan's answer at one of its meetings.
-pub data Standing { loan: BookLoan, meeting_id: Name, answer: Answer }
-
-Standing is Shown {
-  fn text(self) -> Text { "{@loan}: {@answer} for {printable(@meeting_id)}" }
+pub data Standing {
+  loan: BookLoan,
+  meeting_id: Name,
+  answer: Answer,
+  // Only a recall to send has one, and only if there's a margin.
+  send_day: SendDay? = none,
 }
 
-// The day of a recall that's to be sent.
+Standing is Shown {
+  fn text(self) -> Text {
+    send = if @send_day is some(day) { ", {day}" } else { "" }
+    "{@loan}: {@answer} for {printable(@meeting_id)}{send}"
+  }
+}
+
+// The deadline of a recall that's to be sent.
 fn Standing.day(self, today: Date) -> Date {
   if @answer is :due_on(date) { date } else { today }
 }
@@ -154,6 +163,15 @@ pub fn plan(
     to_send: planner.recalls_to_send(coming, loans),
     no_meeting: loans.filter(entry => not securities.has(entry.loan.security)),
     passed,
+  }
+}
+
+// Gives a send day to each of a report's recalls to send, which are in order of deadline.
+pub fn add_send_days(edit recalls: List<Standing>, margin: u64, calendar: Calendar, today: Date) {
+  last = recalls.last() else return
+  timetable = Timetable(calendar, today, last.day(today))
+  for edit recall in recalls {
+    recall.send_day = timetable.send_day(recall.day(today), margin, today)
   }
 }
 

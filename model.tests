@@ -61,6 +61,7 @@ pub fn counted_book(
   holidays: [Date],
   notice_days: Map<Text, Size>,
   today: Date,
+  margin: Int?,
 ) -> BookReport {
   var report = BookReport { meetings: [], urgent: [], to_send: [], no_meeting: [], passed: [] }
   report.passed = meetings.filter(meeting => meeting.record_date < today)
@@ -92,7 +93,8 @@ pub fn counted_book(
     due: Answer = if day == today { :due_today } else { :due_on(day) }
     for n, standings in by_loan {
       if not is_sent[n] and standings.first_where(each => each.answer == due) is some(standing) {
-        report.to_send.push(standing)
+        send_day = margin.map(count => counted_send_day(today, day, holidays, count))
+        report.to_send.push(Standing { ..standing, send_day })
         is_sent[n] = true
       }
     }

@@ -84,12 +84,16 @@ spec fn lacks_notice(notice_days: Map<Text, Size>) -> Bool {
 //
 // If any meeting is coming, the calendar has to cover every day up to the latest record date. That
 // starts from today, or from the earliest recall that was sent for a loan that has a meeting.
+//
+// With a `margin`, each recall to send also has a send day, which is that many business days before
+// its deadline. If that day has passed, it's the first business day from today on.
 export fn plan_book(
   loan_files: [Text],
   holiday_file: Str,
   meetings_file: Str,
   notice_days: Map<Text, Size>,
   today: Date,
+  margin: u64? = none,
 ) waits -> BookReport fails Unreadable | Malformed | DatesNotCovered | NoNoticePeriod {
   claim never panics
   claim never uses files except [files.read]
@@ -134,7 +138,12 @@ export fn plan_book(
   }
 
   book.check_coverage(holiday_file, holidays, loans, meetings, today)
-  book.plan(loans, meetings, Calendar(holidays), notice_days, today)
+  var report = book.plan(loans, meetings, Calendar(holidays), notice_days, today)
+  if margin is some(days) {
+    book.add_send_days(edit report.to_send, days, Calendar(holidays), today)
+  }
+
+  report
 }
 
 // The loans of every file that `plan_book` has read, in order.

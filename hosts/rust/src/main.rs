@@ -125,7 +125,8 @@ async fn run() -> Result<(), Box<dyn Error>> {
             print_report(&plan_recalls(loan_files, holiday_file, date, notice_days, today).await?)
         }
         Votes::MeetingsFile(file) => {
-            print_book_report(&plan_book(loan_files, holiday_file, file, notice_days, today).await?)
+            let call = plan_book(loan_files, holiday_file, file, notice_days, today, None);
+            print_book_report(&call.await?)
         }
     };
 

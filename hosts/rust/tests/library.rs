@@ -4,7 +4,7 @@ use std::collections::BTreeMap;
 use std::fmt::Write;
 
 use stet_recall::stet::{self, ErrorKind};
-use stet_recall::{plan_book, Answer};
+use stet_recall::{plan_book, Answer, SendDay};
 use stet_recall::{plan_recalls, DateRange, Deadline, PlanRecallsFailure, Report, TimeDate};
 
 type Outcome = Result<Report, stet::Error<PlanRecallsFailure>>;
@@ -177,6 +177,30 @@ fn a_thousand_files_and_a_calendar_of_a_million_rows() {
 }
 
 #[test]
+fn a_caller_reads_each_send_day_from_its_entry() {
+    let loans = [format!("{SAMPLE}/book.csv")];
+    let holidays = format!("{SAMPLE}/holidays.csv");
+    let meetings = format!("{SAMPLE}/meetings.csv");
+    let notice_days = BTreeMap::from([("Ash".to_string(), 1), ("Elm".to_string(), 3)]);
+    let today = january(14);
+    let send_days = |margin| -> Vec<_> {
+        let call = plan_book(&loans, &holidays, &meetings, &notice_days, &today, margin);
+        let recalls = stet::block_on(call).unwrap().to_send;
+        recalls.into_iter().map(|entry| entry.send_day).collect()
+    };
+
+    assert_eq!(send_days(None), [None, None]);
+    assert_eq!(
+        send_days(Some(1)),
+        [Some(SendDay::Today), Some(SendDay::On(january(27)))]
+    );
+    assert_eq!(
+        send_days(Some(u64::MAX)),
+        [Some(SendDay::Today), Some(SendDay::Today)]
+    );
+}
+
+#[test]
 fn a_million_loans_and_5000_meetings_over_the_whole_range_of_dates() {
     // The meetings are on the last days of the years from 9999 back to 5000. Each has 200 loans of
     // the most shares that a loan can have, and half of those were recalled in the year 0.
@@ -196,8 +220,9 @@ fn a_million_loans_and_5000_meetings_over_the_whole_range_of_dates() {
     let holidays = write_file("book-holidays.csv", "date\n0000-01-01\n9999-12-31\n");
 
     let notice_days = BTreeMap::from([("Elm".to_string(), 1)]);
-    let today = january(13);
-    let call = plan_book(&loans, &holidays, &meetings, &notice_days, &today);
+    // The margin is 100,000 weeks.
+    let (today, margin) = (january(13), Some(500_000));
+    let call = plan_book(&loans, &holidays, &meetings, &notice_days, &today, margin);
     let outcome = stet::block_on(call);
     for file in [&loans[0], &holidays, &meetings] {
         std::fs::remove_file(file).unwrap();
@@ -219,4 +244,5 @@ fn a_million_loans_and_5000_meetings_over_the_whole_range_of_dates() {
     let last = report.to_send.last().unwrap();
     assert_eq!(last.loan.loan.id, "L995000");
     assert_eq!(last.answer, Answer::DueOn(date(9999, 12, 28)));
+    assert_eq!(last.send_day, Some(SendDay::On(date(8083, 6, 15))));
 }
