@@ -10,7 +10,7 @@ use std::process::ExitCode;
 use stet_recall::{parse_date, plan_book, plan_recalls, stet, BookReport, Report, TimeDate};
 
 const USAGE: &str = "usage: portfolio TODAY (RECORD_DATE | --meetings MEETINGS_FILE) \
-                     HOLIDAY_FILE [--notice BORROWER=DAYS]... LOAN_FILE...";
+                     HOLIDAY_FILE [--notice BORROWER=DAYS]... [--margin DAYS] LOAN_FILE...";
 
 /// What the loans are planned against.
 enum Votes {
@@ -23,6 +23,7 @@ struct Options {
     votes: Votes,
     holiday_file: String,
     notice_days: BTreeMap<String, usize>,
+    margin: Option<u64>,
     loan_files: Vec<String>,
 }
 
@@ -40,6 +41,14 @@ fn read_notice(text: &str) -> Option<(String, usize)> {
     Some((borrower.to_string(), days.parse().ok()?))
 }
 
+fn read_margin(text: &str) -> Option<u64> {
+    let digits = text.strip_prefix('+').unwrap_or(text);
+    let is_whole = !digits.is_empty() && digits.bytes().all(|byte| byte.is_ascii_digit());
+
+    // u64::MAX reaches back past today from any date, so a larger margin gives the same send days.
+    is_whole.then(|| digits.parse().unwrap_or(u64::MAX))
+}
+
 fn read_options(args: &[String]) -> Result<Options, Box<dyn Error>> {
     let has_meetings = args.get(1).is_some_and(|arg| arg == "--meetings");
     let (today, votes, holiday_file, rest) = match (has_meetings, args) {
@@ -49,9 +58,18 @@ fn read_options(args: &[String]) -> Result<Options, Box<dyn Error>> {
     };
 
     let mut notice_days = BTreeMap::new();
+    let mut margin = None;
     let mut loan_files = Vec::new();
     let mut rest = rest.iter();
     while let Some(arg) = rest.next() {
+        if arg == "--margin" {
+            let days = rest.next().and_then(|text| read_margin(text));
+            let days = days.ok_or("--margin takes a whole number of days from 0 up, such as 2")?;
+            if margin.replace(days).is_some() {
+                return Err("--margin is given twice".into());
+            }
+            continue;
+        }
         if arg != "--notice" {
             loan_files.push(arg.clone());
             continue;
@@ -61,6 +79,9 @@ fn read_options(args: &[String]) -> Result<Options, Box<dyn Error>> {
         if notice_days.insert(borrower.clone(), days).is_some() {
             return Err(format!("{borrower} has two notice periods").into());
         }
+    }
+    if margin.is_some() && !has_meetings {
+        return Err("--margin needs --meetings in place of the record date".into());
     }
     if loan_files.is_empty() {
         return Err(USAGE.into());
@@ -75,6 +96,7 @@ fn read_options(args: &[String]) -> Result<Options, Box<dyn Error>> {
         },
         holiday_file: holiday_file.clone(),
         notice_days,
+        margin,
         loan_files,
     })
 }
@@ -117,6 +139,7 @@ async fn run() -> Result<(), Box<dyn Error>> {
         votes,
         holiday_file,
         notice_days,
+        margin,
         loan_files,
     } = &read_options(&args?)?;
 
@@ -125,7 +148,7 @@ async fn run() -> Result<(), Box<dyn Error>> {
             print_report(&plan_recalls(loan_files, holiday_file, date, notice_days, today).await?)
         }
         Votes::MeetingsFile(file) => {
-            let call = plan_book(loan_files, holiday_file, file, notice_days, today, None);
+            let call = plan_book(loan_files, holiday_file, file, notice_days, today, *margin);
             print_book_report(&call.await?)
         }
     };

@@ -7,7 +7,7 @@ use std::os::unix::net::UnixStream;
 use std::process::{Command, Output};
 
 const USAGE: &str = "usage: portfolio TODAY (RECORD_DATE | --meetings MEETINGS_FILE) \
-                     HOLIDAY_FILE [--notice BORROWER=DAYS]... LOAN_FILE...";
+                     HOLIDAY_FILE [--notice BORROWER=DAYS]... [--margin DAYS] LOAN_FILE...";
 
 fn command(args: &str) -> Command {
     let mut command = Command::new(env!("CARGO_BIN_EXE_portfolio"));
@@ -101,6 +101,62 @@ Passed meetings (1):
   M0, CORE with record date 2027-01-12
 "
     );
+}
+
+#[test]
+fn a_margin_adds_a_send_day_to_each_recall_to_send_and_nothing_else() {
+    let report = |args: &str| {
+        let output = portfolio(&format!(
+            "2027-01-14 --meetings meetings.csv holidays.csv {args}"
+        ));
+        assert!(output.status.success());
+        String::from_utf8(output.stdout).unwrap()
+    };
+
+    let plain = report("--notice Ash=1 --notice Elm=3 book.csv");
+    let a = "\n  A, 12000 ACME with Ash: recall by 2027-01-15 for M1";
+    let d = "\n  D, 300 BOLT with Ash: recall by 2027-01-28 for M2";
+    for (margin, send_a, send_d) in [
+        ("0", "on 2027-01-15", "on 2027-01-28"),
+        ("1", "today", "on 2027-01-27"),
+        ("+02", "today", "on 2027-01-26"),
+        ("18446744073709551615", "today", "today"),
+        ("18446744073709551616", "today", "today"),
+    ] {
+        let expected = plain
+            .replace(a, &format!("{a}, send {send_a}"))
+            .replace(d, &format!("{d}, send {send_d}"));
+        assert_ne!(expected, plain);
+        for args in [
+            format!("--margin {margin} --notice Ash=1 --notice Elm=3 book.csv"),
+            format!("--notice Ash=1 --margin {margin} --notice Elm=3 book.csv"),
+            format!("--notice Ash=1 --notice Elm=3 book.csv --margin {margin}"),
+        ] {
+            assert_eq!(report(&args), expected);
+        }
+    }
+}
+
+#[test]
+fn a_bad_margin_prints_a_message_and_no_report() {
+    let files = "holidays.csv --notice Ash=1 --notice Elm=3 book.csv";
+    let with_margin = |votes: &str, margin: &str| {
+        portfolio(&format!("2027-01-14 {votes} {files} --margin {margin}"))
+    };
+
+    let meetings = "--meetings meetings.csv";
+    for margin in ["-1", "1.5", "two", "", "+", "2.0", "99999999999999999999.5"] {
+        let message = "--margin takes a whole number of days from 0 up, such as 2";
+        assert_fails(with_margin(meetings, margin), message);
+    }
+    assert_fails(
+        with_margin(meetings, "2 --margin 2"),
+        "--margin is given twice",
+    );
+    for margin in ["2", "0"] {
+        let message = "--margin needs --meetings in place of the record date";
+        assert_fails(with_margin("2027-01-20", margin), message);
+    }
 }
 
 #[test]
