@@ -66,6 +66,28 @@ SendDay is Shown {
   }
 }
 
+pub spec fn SendDay.day(self, today: Int) -> Int {
+  if self is :on(date) { time.epoch_day(date) } else { today }
+}
+
+// It's a business day from today to the deadline, and leaves `margin` more of them after it. It may
+// only leave fewer if it's the first that's left.
+pub spec fn SendDay.is_right(
+  self,
+  calendar: Calendar,
+  margin: Int,
+  today: Int,
+  deadline: Int,
+) -> Bool {
+  day = @day(today)
+  today <= day <= deadline
+    and (self is :today) == (day == today)
+    and calendar.is_business_day(day)
+    and not calendar.settles_in_time(day + 1, margin, deadline)
+    and (calendar.settles_in_time(day, margin, deadline)
+      or every sooner in today..day { not calendar.is_business_day(sooner) })
+}
+
 // One countdown that serves every record date and every sent recall from `first` to `last`. A
 // countdown for each meeting would be too slow when thousands of them are far ahead.
 pub type Timetable {
@@ -126,12 +148,20 @@ pub fn Timetable.answer(
 // The business day that's `margin` of them before `deadline`, which is one itself. If that day has
 // passed, it's the first business day that's left.
 pub fn Timetable.send_day(self, deadline: Date, margin: u64, today: Date) -> SendDay {
+  proved require @first <= today <= deadline and deadline <= @last
+  proved require @calendar.is_business_day(time.epoch_day(deadline))
+  claim result.is_right(@calendar, margin, time.epoch_day(today), time.epoch_day(deadline))
+
   // The business days from the deadline back to today.
   start = @countdown.partition_point(day => day > deadline.day_number())
   end = @countdown.partition_point(day => day >= today.day_number())
   left = @countdown[start..end]
 
+  spec (from, to) = (time.epoch_day(today), time.epoch_day(deadline))
+  prove is_countdown(left, @calendar, from, to)
   day = left[Int(min(margin, u64(left.size - 1)))]
+  proof counts_down(left, @calendar, from, to, day, margin)
+  proof counts_down(left, @calendar, from, to, day + 1, margin)
   if day == today.day_number() { :today } else { :on(Date.from_day_number(day)) }
 }
 

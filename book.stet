@@ -144,6 +144,8 @@ pub fn plan(
     Terms { calendar, notice_days, today }.is_right(result, loans, meetings)
   }
 
+  claim if succeeds { terms.has_no_send_days(result) }
+
   if loans.first_where(entry => not notice_days.has(entry.loan.borrower)) is some(entry) {
     fail NoNoticePeriod { borrower: entry.loan.borrower, loan_id: entry.loan.id }
   }
@@ -158,7 +160,7 @@ pub fn plan(
   securities = coming_securities(meetings, today)
 
   BookReport {
-    urgent: plans.flat_map(each => urgent_of(each.loans)),
+    urgent: urgent_of(plans),
     meetings: plans,
     to_send: planner.recalls_to_send(coming, loans),
     no_meeting: loans.filter(entry => not securities.has(entry.loan.security)),
@@ -168,6 +170,19 @@ pub fn plan(
 
 // Gives a send day to each of a report's recalls to send, which are in order of deadline.
 pub fn add_send_days(edit recalls: List<Standing>, margin: u64, calendar: Calendar, today: Date) {
+  proved require every recall in recalls {
+    recall.day(today) >= today and calendar.is_business_day(time.epoch_day(recall.day(today)))
+  }
+
+  proved require recalls.sorted((a, b) => a.day(today) < b.day(today))
+  claim terminates
+  claim recalls.size == (old recalls).size
+  claim every i, recall in recalls {
+    recall == Standing { ..(old recalls)[i], send_day: recall.send_day }
+      and recall.send_day is some(day)
+      and day.is_right(calendar, margin, time.epoch_day(today), time.epoch_day(recall.day(today)))
+  }
+
   last = recalls.last() else return
   timetable = Timetable(calendar, today, last.day(today))
   for edit recall in recalls {
@@ -193,8 +208,13 @@ fn coming_in_order(meetings: [Meeting], today: Date) -> List<Meeting> {
   meetings.filter(meeting => meeting.is_coming(today)).sorted_by(meeting => meeting.record_date)
 }
 
-fn urgent_of(standings: [Standing]) -> List<Standing> {
-  standings.filter(standing => standing.answer is :too_late | :due_today)
+fn urgent_of(plans: [MeetingPlan]) -> List<Standing> {
+  claim result == plans.flat_map(each => terms.urgent_loans(each))
+  claim every standing in result {
+    any each in plans { each.loans.has(standing) }
+  }
+
+  plans.flat_map(each => each.loans.filter(standing => standing.answer is :too_late | :due_today))
 }
 
 // What every answer depends on, besides its loan and its meeting.
@@ -224,6 +244,9 @@ fn Planner.plan_meetings(self, coming: [Meeting], loans: [BookLoan]) -> List<Mee
   proved require @can_answer_all(coming, loans)
   claim result.map(each => each.meeting) == coming
   claim every each in result { @terms().is_right_plan(each, loans) }
+  claim every each in result {
+    every standing in each.loans { standing.send_day is none }
+  }
 
   loans_of = loans.group_by(entry => entry.loan.security)
   prove every meeting in coming {
@@ -238,6 +261,7 @@ fn Planner.plan_meeting(self, meeting: Meeting, loans: [BookLoan]) -> MeetingPla
   proved require every entry in loans { @can_answer(entry, meeting) }
   claim result.meeting == meeting and result.loans.map(standing => standing.loan) == loans
   claim every standing in result.loans { @terms().is_right_standing(standing, meeting) }
+  claim every standing in result.loans { standing.send_day is none }
   claim terms.has_right_totals(result)
 
   var standings = List<Standing>()
@@ -259,13 +283,16 @@ fn Planner.plan_meeting(self, meeting: Meeting, loans: [BookLoan]) -> MeetingPla
 fn Planner.recalls_to_send(self, coming: [Meeting], loans: [BookLoan]) -> List<Standing> {
   proved require @can_answer_all(coming, loans)
   claim @terms().are_right_recalls(result, loans, coming)
+  claim every recall in result { recall.send_day is none }
 
   meetings_of = coming.group_by(meeting => meeting.security)
   var recalls = List<Standing>()
   for at, entry in loans {
     invariant recalls.map(recall => recall.loan)
       == loans[..at].filter(each => @terms().can_make_any(each, coming))
-    invariant every recall in recalls { @terms().is_right_recall(recall, coming) }
+    invariant every recall in recalls {
+      @terms().is_right_recall(recall, coming) and recall.send_day is none
+    }
 
     meetings = meetings_of.get(entry.loan.security) else []
     prove meetings == coming.filter(meeting => meeting.security == entry.loan.security)
@@ -285,7 +312,7 @@ fn Planner.first_recall(self, entry: BookLoan, meetings: [Meeting]) -> Standing?
 
   claim (result is not none) == @terms().can_make_any(entry, meetings)
   claim if result is some(recall) {
-    recall.loan == entry and @terms().is_right_recall(recall, meetings)
+    recall.loan == entry and @terms().is_right_recall(recall, meetings) and recall.send_day is none
   }
 
   for at, meeting in meetings {
@@ -301,6 +328,7 @@ fn Planner.first_recall(self, entry: BookLoan, meetings: [Meeting]) -> Standing?
 fn Planner.standing(self, entry: BookLoan, meeting: Meeting) -> Standing {
   proved require @can_answer(entry, meeting)
   claim result.loan == entry and @terms().is_right_standing(result, meeting)
+  claim result.send_day is none
   claim (result.answer is :due_today | :due_on(_))
     == (entry.recalled_on is none and @terms().is_in_time(entry, time.epoch_day(@today), meeting))
 

@@ -1,6 +1,7 @@
 // The harms that a right deadline rules out, worded without the rule that defines it.
 
 import time { Date }
+import ./answer { SendDay }
 import ./book { BookLoan, BookReport, Meeting, MeetingPlan, Standing }
 import ./calendar { Calendar }
 import ./contents
@@ -70,7 +71,7 @@ proof fn other_days_are_ignored(a: Calendar, b: Calendar, day: Int, lead: Int, r
 
 // The borrower is never short of time. A recall counts as settling in time exactly when the days
 // from it to the record date hold a business day to send it on, and `lead` more.
-pub proof fn borrower_has_every_day(calendar: Calendar, day: Int, lead: Size, record_day: Int) {
+pub proof fn borrower_has_every_day(calendar: Calendar, day: Int, lead: u64, record_day: Int) {
   decreases max(record_day + 1 - day, 0)
 
   claim calendar.settles_in_time(day, lead, record_day)
@@ -99,7 +100,7 @@ pub proof fn listed_holiday_is_closed(text: Str, holidays: [Date], row: Size, da
   prove holidays[row] == date by { time.date_texts_sort_by_date(holidays[row], date) }
 }
 
-// A listed recall that's sent on its day has the shares back for every meeting that they could
+// A listed recall that's sent on its deadline has the shares back for every meeting that they could
 // still make. A day later, they'd miss one. No loan that has been recalled is listed.
 pub proof fn listed_recall_loses_no_vote(
   given: Terms,
@@ -155,6 +156,56 @@ pub proof fn listed_recall_loses_no_vote(
     prove given.can_make(entry, meeting)
     more_time_is_harmless(given.calendar, day, lead, first_day, day, record_day)
   }
+}
+
+// A recall that's sent on its send day has the shares back for every meeting that its deadline
+// would make. That day is never in the past, on a weekend or on a holiday.
+pub proof fn send_day_loses_no_vote(
+  given: Terms,
+  recall: Standing,
+  margin: u64,
+  send_day: SendDay,
+  meeting: Meeting,
+) {
+  require given.has_right_send_day(recall, margin), recall.send_day == send_day
+
+  spec today = time.epoch_day(given.today)
+  spec (day, deadline) = (send_day.day(today), given.day_of(recall))
+
+  claim day >= today and given.calendar.is_business_day(day)
+  claim if given.is_in_time(recall.loan, deadline, meeting) {
+    given.is_in_time(recall.loan, day, meeting)
+  }
+
+  if given.is_in_time(recall.loan, deadline, meeting) {
+    spec lead = given.notice_days[recall.loan.loan.borrower] + recall.loan.loan.settlement_days
+    spec record_day = time.epoch_day(meeting.record_date)
+    more_time_is_harmless(given.calendar, deadline, lead, record_day, day, record_day)
+  }
+}
+
+// The fund gets all of its margin, or else every business day that's left before the deadline.
+pub proof fn send_day_leaves_the_margin(
+  send_day: SendDay,
+  calendar: Calendar,
+  margin: u64,
+  today: Int,
+  deadline: Int,
+) {
+  require send_day.is_right(calendar, margin, today, deadline), calendar.is_business_day(deadline)
+
+  spec day = send_day.day(today)
+
+  claim business_days(calendar, day, deadline)
+    == min(margin, business_days(calendar, today, deadline))
+
+  borrower_has_every_day(calendar, day, margin, deadline)
+  borrower_has_every_day(calendar, day + 1, margin, deadline)
+}
+
+// Those from `from` on that are before `to`.
+spec fn business_days(calendar: Calendar, from: Int, to: Int) -> Int {
+  range_list(from, to).count(day => calendar.is_business_day(day))
 }
 
 proof fn due_day_is_the_last(given: Terms, recall: Standing, meeting: Meeting) {

@@ -110,6 +110,18 @@ export fn plan_book(
     }
   }
 
+  // A margin adds the send days to a report that was planned without it, and changes nothing else.
+  claim if succeeds {
+    any input.read_holidays returned holidays {
+      any book.plan returned plain {
+        terms.has_no_send_days(plain)
+          and Terms { calendar: Calendar(holidays), notice_days, today }.adds_send_days(
+            result, plain, margin,
+          )
+      }
+    }
+  }
+
   // The files that are read are those that were given, and every loan file is, in order.
   claim before input.read_holidays(file) { file == holiday_file }
   claim before input.read_meetings(file) { file == meetings_file }
@@ -140,7 +152,10 @@ export fn plan_book(
   book.check_coverage(holiday_file, holidays, loans, meetings, today)
   var report = book.plan(loans, meetings, Calendar(holidays), notice_days, today)
   if margin is some(days) {
+    spec plain = report
+    spec given = Terms { calendar: Calendar(holidays), notice_days, today }
     book.add_send_days(edit report.to_send, days, Calendar(holidays), today)
+    proof terms.send_days_keep_it_right(given, report, plain, days, loans, meetings)
   }
 
   report

@@ -112,6 +112,36 @@ pub spec fn Terms.day_of(self, recall: Standing) -> Int {
   time.epoch_day(if recall.answer is :due_on(date) { date } else { @today })
 }
 
+// No entry in any of the report's lists has a send day.
+pub spec fn has_no_send_days(report: BookReport) -> Bool {
+  (every plan in report.meetings {
+    every each in plan.loans { each.send_day is none }
+  })
+    and (every each in report.urgent { each.send_day is none })
+    and every each in report.to_send { each.send_day is none }
+}
+
+// `report` is the `plain` one, except that with a margin each recall to send has its send day.
+pub spec fn Terms.adds_send_days(
+  self,
+  report: BookReport,
+  plain: BookReport,
+  margin: u64?,
+) -> Bool {
+  days = margin else return report == plain
+  report == BookReport { ..plain, to_send: report.to_send }
+    and report.to_send.size == plain.to_send.size
+    and every i, recall in report.to_send {
+      recall == Standing { ..plain.to_send[i], send_day: recall.send_day }
+        and @has_right_send_day(recall, days)
+    }
+}
+
+pub spec fn Terms.has_right_send_day(self, recall: Standing, margin: Int) -> Bool {
+  send_day = recall.send_day else return false
+  send_day.is_right(@calendar, margin, time.epoch_day(@today), @day_of(recall))
+}
+
 // The calendar covers every day that an answer rests on: those up to each coming record date, from
 // today and from each recall that was sent for that meeting.
 pub spec fn is_covered(
@@ -148,4 +178,26 @@ pub spec fn are_needed(
     and (days.first == today or any entry in loans {
       has_meeting(entry, meetings, today) and entry.recalled_on == days.first
     })
+}
+
+// Send days leave a right report right.
+pub proof fn send_days_keep_it_right(
+  given: Terms,
+  report: BookReport,
+  plain: BookReport,
+  margin: u64,
+  loans: [BookLoan],
+  meetings: [Meeting],
+) {
+  require given.is_right(plain, loans, meetings), given.adds_send_days(report, plain, margin)
+
+  claim given.is_right(report, loans, meetings)
+
+  spec coming = plain.meetings.map(plan => plan.meeting)
+  prove report.to_send.map(recall => recall.loan) == plain.to_send.map(recall => recall.loan)
+  prove every i, recall in report.to_send {
+    given.is_right_recall(recall, coming) and given.day_of(recall) == given.day_of(plain.to_send[i])
+  }
+
+  prove given.are_right_recalls(report.to_send, loans, coming)
 }
