@@ -156,12 +156,14 @@ pub fn Timetable.send_day(self, deadline: Date, margin: u64, today: Date) -> Sen
   start = @countdown.partition_point(day => day > deadline.day_number())
   end = @countdown.partition_point(day => day >= today.day_number())
   left = @countdown[start..end]
+  day = left[Int(min(margin, u64(left.size - 1)))]
 
+  // Those days are a countdown too, in which a margin is counted as a lead would be.
   spec (from, to) = (time.epoch_day(today), time.epoch_day(deadline))
   prove is_countdown(left, @calendar, from, to)
-  day = left[Int(min(margin, u64(left.size - 1)))]
   proof counts_down(left, @calendar, from, to, day, margin)
   proof counts_down(left, @calendar, from, to, day + 1, margin)
+
   if day == today.day_number() { :today } else { :on(Date.from_day_number(day)) }
 }
 

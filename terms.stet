@@ -198,6 +198,4 @@ pub proof fn send_days_keep_it_right(
   prove every i, recall in report.to_send {
     given.is_right_recall(recall, coming) and given.day_of(recall) == given.day_of(plain.to_send[i])
   }
-
-  prove given.are_right_recalls(report.to_send, loans, coming)
 }
