@@ -46,7 +46,7 @@
 - A loan whose `recalled_on` is blank or absent hasn't been recalled, and a date after today is malformed. `plan_recalls` ignores that column.
 - A recalled loan is on its way or too late at each of its meetings. Any other loan gets the answer that `plan_recalls` gives for that record date.
 - Coming meetings are in order of record date, and then in the file's order. A meeting's loans, the loans with no meeting and the passed meetings are in their files' order. The urgent list goes by meeting, and then by loan.
-- A loan that has a recall day at any meeting is listed to send once, with its earliest day and the first meeting that gives it. That list is in order of day, and then in the files' order.
+- A loan that has a recall day at any meeting is listed to send once, with its earliest deadline and the first meeting that gives it. That list is in order of deadline, and then in the files' order.
 - Totals are exact. They're held in 128 bits, so none is ever too large.
 - If any meeting is coming, the calendar has to cover up to the latest record date, from today or from the earliest `recalled_on` of a loan that has a meeting. Otherwise nothing needs covering.
 - `plan_book` reports only the first problem: the calendar file's, the meetings file's, each loan file's in order, days that aren't covered, and then a missing notice period.
@@ -54,4 +54,4 @@
 ### The margin
 - With a margin, each recall to send has a send day, which is that many business days before its deadline. If that's before today, it's the first business day from today on. Entries in the other lists have none.
 - A margin has no upper limit, and never makes the calendar cover more days.
-- `--margin` takes digits, as `--notice` does, so `2.0` is refused. It may be given once, and only with `--meetings`.
+- `--margin` takes digits with an optional `+`, as `--notice` does, so `2.0` is refused. It may be given once, and only with `--meetings`.

@@ -82,19 +82,38 @@ It prints this, with three of the meetings left out here:
 
 A meeting is coming if its record date is today or later. A loan belongs to every coming meeting whose security matches its own exactly, including case, so look through the last two lists for typos.
 
-From Rust, await `plan_book(&loan_files, holiday_file, meetings_file, &notice_days, &today)`. Its report has:
+From Rust, await `plan_book(&loan_files, holiday_file, meetings_file, &notice_days, &today, None)`, where the last argument is the margin, below. Its report has:
 
 | Field | What it holds |
 |-|-|
 | `meetings` | The coming meetings by record date, with ties in the file's order. Each has its `loans` in the files' order, and the shares that are `on_their_way`, `still_to_recall` and `too_late` |
 | `urgent` | Each loan that's due today or too late, at each meeting where it is, in that same order |
-| `to_send` | Each loan that has a recall day, once, with its earliest day and the first meeting that gives it. They're in order of day, and then in the files' order |
+| `to_send` | Each loan that has a recall day, once, with its earliest deadline and the first meeting that gives it. They're in order of deadline, and then in the files' order |
 | `no_meeting`, `passed` | The loans with no coming meeting, and the meetings that have passed, in their files' order |
 
 - The items of `loans`, `urgent` and `to_send` have a `loan`, a `meeting_id` and an `answer`. A recalled loan is `OnItsWay` or `TooLate`. Any other is `TooLate`, `DueToday` or `DueOn(date)`, as `plan_recalls` would say.
 - A total is an exact `i128`, so its limit is 2^127 - 1. A loan has at most 2^56 shares, and no book that fits in memory can reach that limit. So there's no error for it.
 - The call fails in the same four ways as `plan_recalls`. You get only the first problem: the calendar file's, the meetings file's, each loan file's in order, coverage, and then a missing notice period. Every borrower needs one, even for a loan with no meeting.
-- A million loans and 5,000 meetings for different securities take about 7 seconds, printing included, and up to 2 GB. Both grow with the pairs of loan and meeting, so a loan that has two meetings counts twice.
+- A million loans and 5,000 meetings for different securities take about 7 seconds, printing included, and up to about 2 GB, with or without a margin. Both grow with the pairs of loan and meeting, so a loan that has two meetings counts twice.
+
+### Recall early, with a margin
+
+A borrower may return shares a day or two late. Give `--margin DAYS`, anywhere that `--notice` can go, and each recall to send also gets a send day, which is that many business days before its deadline:
+
+    cargo run --quiet --manifest-path hosts/rust/Cargo.toml -- \
+      2027-01-14 --meetings sample/meetings.csv sample/holidays.csv \
+      --notice Ash=1 --notice Elm=3 --margin 1 sample/book.csv
+
+Only these lines change:
+
+    Recalls to send (2):
+      A, 12000 ACME with Ash: recall by 2027-01-15 for M1, send today
+      D, 300 BOLT with Ash: recall by 2027-01-28 for M2, send on 2027-01-27
+
+- The margin is a whole number from 0 up, and with 0 the send day is the deadline. It can be given once, and only with `--meetings`.
+- A send day is never in the past. If the margin reaches back before today, it's today, or the next business day if today is a weekend or a holiday. **That recall then has less than the full margin.** With `--margin 2` above, A still says `send today`, one business day before its deadline.
+- The list's order, and what's urgent, still go by the deadline. So look for `send today` among the recalls to send, since it may not be in the urgent list.
+- From Rust, pass `Some(days)`, a `u64`, as `plan_book`'s last argument. Each entry of `to_send` then has a `send_day` of `Some(SendDay::Today)` or `Some(SendDay::On(date))`. It's `None` with no margin, and in the other lists.
 
 ## The files
 
@@ -148,8 +167,12 @@ Of `plan_book`, likewise:
 - A recalled loan is on its way exactly when that recall settles by the record date, and is otherwise too late. Any other loan's answer meets the rules for a deadline above.
 - Each total is the sum of the shares that have its answer, and a meeting's three add up to its loans' shares. None overflows.
 - The urgent list has exactly the pairs that are due today or too late, in the meetings' order.
-- The recalls to send have each loan that hasn't been recalled and can still make a meeting, once, and no other. They're in order of day, and each names the first meeting that its loan can make.
-- A recall that's sent on its listed day settles for every meeting that the loan could still make. A day later, it would miss the meeting that's named.
+- The recalls to send have each loan that hasn't been recalled and can still make a meeting, once, and no other. They're in order of deadline, and each names the first meeting that its loan can make.
+- A recall that's sent on its listed deadline settles for every meeting that the loan could still make. A day later, it would miss the meeting that's named.
+- With a margin, each recall to send has a send day, and nothing else does. With no margin, nothing does.
+- A send day is a business day, and is never in the past. It's the margin's number of business days before the deadline or, if too few are left, the first business day from today on.
+- A recall that's sent on its send day settles for every meeting that its deadline would make.
+- Apart from its send days, the report is the one that's planned without a margin. So no deadline, answer, total or order changes.
 - There's no report unless the calendar covers every day up to each coming record date, from today and from each recall that was sent for one of that meeting's loans.
 - There's no report for the faults above, or if a meeting's id repeats, one of its cells or a loan's security is blank, or a recall is dated after today. If nothing is wrong, and counts and dates are written in the plain ways above, there is a report.
 - It changes no file, and its parsing and planning never hang. It doesn't panic, unless memory or stack runs out.
@@ -160,7 +183,7 @@ Only tested:
 
 - Counts that aren't plain digits, or that are 2^63 or more: `5.0` is read as 5, and `T+1` is refused. Likewise what may follow a date, such as `00:00:00`.
 - That the rows are the file's lines, one for one. The proofs only say that no cell holds a line break.
-- That recalls to send on the same day are in the files' order.
+- That recalls to send with the same deadline are in the files' order.
 - Which error you get, and the file, line, dates and words in it.
 - The words that each part of a report prints as and what's escaped in them, the Rust crate around the library, and the portfolio program.
 
