@@ -35,7 +35,14 @@ test "the longest periods are too late, whether or not a recall was sent" {
 }
 
 fn send_day_for(deadline: Str, margin: u64, today: Str) -> Text {
-  "{sample_timetable().send_day(date(deadline), margin, date(today))}"
+  "{checked_send_day(sample_timetable(), date(deadline), margin, date(today))}"
+}
+
+// A thorough run damages these tests' dates, and nothing tests a `proved require` as it runs.
+fn checked_send_day(timetable: Timetable, deadline: Date, margin: u64, today: Date) -> SendDay {
+  require timetable.first <= today <= deadline, timetable.countdown.has(deadline.day_number())
+
+  timetable.send_day(deadline, margin, today)
 }
 
 test "a margin is counted back in business days" {
