@@ -80,7 +80,7 @@ It prints this, with three of the meetings left out here:
     Passed meetings (1):
       M0, CORE with record date 2027-01-12
 
-A meeting is coming if its record date is today or later. A loan belongs to every coming meeting whose security matches its own exactly, including case, so look through the last two lists for typos.
+A meeting is coming if its record date is today or later. A loan belongs to every coming meeting whose security matches its own exactly, including case. So look for typos in the last two lists, and **at any coming meeting that has no loans.**
 
 From Rust, await `plan_book(&loan_files, holiday_file, meetings_file, &notice_days, &today, None)`, where the last argument is the margin, below. Its report has:
 
@@ -144,44 +144,61 @@ To vouch for days before your first holiday or after your last, list a Saturday 
 
 ## What's proved
 
-Of `plan_recalls`, for any files, dates and periods:
+These hold for any files, dates and periods. A recall "settles" once its notice and settlement days have been counted on your calendar. If it's sent on a weekend or a holiday, the count starts from the next business day.
 
-- The report has one loan for each row of each loan file, in order, with that row's text, and its counts where they're plain digits. Only the header and blank rows are left out.
-- The holidays are the dates on the calendar's rows, however many there are. None is lost or added.
-- A recall on the day that's given settles by the record date, and one on any later day wouldn't. A recall that's sent on a weekend or a holiday counts from the next business day.
-- Weekends and holidays never count as business days, and are never given as the recall day.
-- No date in the past is given. A loan is too late exactly when no recall from today on would settle in time.
-- The urgent list has exactly the loans that are due today or too late.
-- There's no report unless the calendar covers every day from today to the record date. So if it's right between its first and last dates, no holiday beyond them can make a deadline wrong.
-- There's no report if a file can't be read, isn't valid CSV, has a line break in any cell, lacks a column or has a needed one twice, or has a row of the wrong width. Nor is there if a holiday doesn't begin with a date, or a borrower has no notice period.
-- If none of that is wrong, no id or borrower is blank, counts are in digits (up to 2^56) and dates are YYYY-MM-DD, there is a report, however large the files are.
-- Parsing a file's text and working out the deadlines never hang.
+**Reading the files**
+
+- Each row gives one loan, meeting or holiday, with that row's text and dates, and its counts where they're plain digits. Only the header and blank rows are left out, and nothing is added.
 - `parse_date` reads exactly the real dates that are written as YYYY-MM-DD.
-- `plan_recalls` changes no file. Neither it nor `parse_date` panics, unless memory or stack runs out.
 
-Of `plan_book`, likewise:
+**Deadlines, from either call**
 
-- Each row of each file gives one holiday, meeting or loan, as above, and a loan is recalled on the date in its row, if there is one.
-- The report has each coming meeting once, by record date and with ties in the file's order. It lists the others as passed.
+- A recall that's sent on its deadline settles by the record date, and one on any later day wouldn't.
+- Weekends and holidays never count as business days, and are never a deadline.
+- No deadline is in the past. A loan is too late exactly when no recall from today on would settle in time, unless `plan_book` reads that it has been recalled.
+- If the calendar is right between its first and last dates, no holiday beyond them can make a deadline wrong.
+- `plan_recalls` reports every loan, in the files' order. Its urgent list has exactly those that are due today or too late.
+
+**The whole book**
+
+- Each coming meeting is listed once, by record date and with ties in the file's order. The others are listed as passed.
 - Every loan is under each of its meetings exactly once, in the files' order, or else listed as having none.
-- A recalled loan is on its way exactly when that recall settles by the record date, and is otherwise too late. Any other loan's answer meets the rules for a deadline above.
+- A recalled loan is on its way exactly when that recall settles by the record date. Otherwise it's too late.
 - Each total is the sum of the shares that have its answer, and a meeting's three add up to its loans' shares. None overflows.
-- The urgent list has exactly the pairs that are due today or too late, in the meetings' order.
-- The recalls to send have each loan that hasn't been recalled and can still make a meeting, once, and no other. They're in order of deadline, and each names the first meeting that its loan can make.
+- The urgent list has a loan once for each meeting where it's due today or too late, in the meetings' order, and has nothing else.
+- A loan is among the recalls to send, once, exactly when it hasn't been recalled and can still make a meeting. They're in order of deadline, and each names the first meeting that its loan can make.
 - A recall that's sent on its listed deadline settles for every meeting that the loan could still make. A day later, it would miss the meeting that's named.
+
+**The margin**
+
 - With a margin, each recall to send has a send day, and nothing else does. With no margin, nothing does.
 - A send day is a business day, and is never in the past. It's the margin's number of business days before the deadline or, if too few are left, the first business day from today on.
 - A recall that's sent on its send day settles for every meeting that its deadline would make.
-- Apart from its send days, the report is the one that's planned without a margin. So no deadline, answer, total or order changes.
-- There's no report unless the calendar covers every day up to each coming record date, from today and from each recall that was sent for one of that meeting's loans.
-- There's no report for the faults above, or if a meeting's id repeats, one of its cells or a loan's security is blank, or a recall is dated after today. If nothing is wrong, and counts and dates are written in the plain ways above, there is a report.
-- It changes no file, and its parsing and planning never hang. It doesn't panic, unless memory or stack runs out.
+- A margin only adds the send days. It changes no deadline, answer, total or order.
 
-The proofs start from the text that each read of a file returned, and end at the report. They rely on the claims of Stet's own packages, such as how `csv` splits text into cells. contents.stet says what a file's text is taken to mean, and terms.stet says what a right report of the whole book is.
+**Errors**
+
+You get an error, and no report, if:
+
+- A file can't be read, isn't valid CSV, has a line break in a cell, or has a row of the wrong width.
+- A column that's needed is missing, or one that's read is there twice.
+- A date that's read from a file doesn't begin with a real YYYY-MM-DD date.
+- A loan's id or borrower is blank, or its borrower has no notice period.
+- The calendar doesn't cover every day from today to a record date.
+- In `plan_book`, a meeting's id is blank or repeats, a security is blank, or a recall is dated after today. Or a loan that has a coming meeting was recalled on a day that the calendar doesn't cover.
+
+With none of those faults you do get a report, so long as counts are in plain digits (up to 2^56) and dates are just YYYY-MM-DD.
+
+Neither call changes a file, and once the files have been read, parsing and planning never hang. No call panics, unless memory or stack runs out.
+
+**Where the proofs stop**
+
+The proofs start from the text that each read of a file returned, and end at the report. So they can't tell that a file was cut short after a row. They rely on the claims of Stet's own packages, such as how `csv` splits text into cells. contents.stet says what a file's text is taken to mean, and terms.stet says what a right report of the whole book is.
 
 Only tested:
 
-- Counts that aren't plain digits, or that are 2^63 or more: `5.0` is read as 5, and `T+1` is refused. Likewise what may follow a date, such as `00:00:00`.
+- How a count is read if it isn't plain digits, or is 2^63 or more: `5.0` is read as 5, and `T+1` is refused. Deadlines and totals are proved for the number that was read.
+- What may follow a date, such as `00:00:00`.
 - That the rows are the file's lines, one for one. The proofs only say that no cell holds a line break.
 - That recalls to send with the same deadline are in the files' order.
 - Which error you get, and the file, line, dates and words in it.
