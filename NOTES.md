@@ -1,7 +1,7 @@
 # Notes
 
 ## Open questions
-- What should the send day be when the margin reaches back before today? The ticket doesn't say, and counting back in full would give a date in the past, against rule 4. For now it's today or, if today is a weekend or a holiday, the next business day (rule 3). Nothing in the entry says that part of the margin is gone.
+None.
 
 ## Rules that must always hold
 1. If I recall on the day that I'm given, my shares are back by the record date.
@@ -52,6 +52,6 @@
 - `plan_book` reports only the first problem: the calendar file's, the meetings file's, each loan file's in order, days that aren't covered, and then a missing notice period.
 
 ### The margin
-- With a margin, each recall to send has a send day, which is that many business days before its deadline. If that's before today, it's the first business day from today on. Entries in the other lists have none.
+- With a margin, each recall to send has a send day, which is that many business days before its deadline. If that's before today, it's the first business day from today on, and the entry says no more. Entries in the other lists have none.
 - A margin has no upper limit, and never makes the calendar cover more days.
 - `--margin` takes digits with an optional `+`, as `--notice` does, so `2.0` is refused. It may be given once, and only with `--meetings`.
