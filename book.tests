@@ -26,15 +26,15 @@ fn write_book(meetings: [Text], loans: [Text], header: Str = loan_header) {
   write("loans.csv", [header] + loans)
 }
 
-fn write_first_case(recalled_on: [Str] = []) {
-  meetings: List<Text> = [
-    "M3,ACME,2027-02-10",
-    "M2,BOLT,2027-02-01",
-    "M1,ACME,2027-01-20",
-    "M0,CORE,2027-01-12",
-    "M4,DUNE,2027-01-20",
-  ]
+const sample_meetings: List<Text> = [
+  "M3,ACME,2027-02-10",
+  "M2,BOLT,2027-02-01",
+  "M1,ACME,2027-01-20",
+  "M0,CORE,2027-01-12",
+  "M4,DUNE,2027-01-20",
+]
 
+fn write_first_case(recalled_on: [Str] = []) {
   var loans: List<Text> = [
     "A,Ash,ACME,12000,1",
     "B,Elm,ACME,5000,2",
@@ -45,7 +45,13 @@ fn write_first_case(recalled_on: [Str] = []) {
   ]
 
   for n, day in recalled_on { loans[n].add(",{day}") }
-  write_book(meetings, loans, if recalled_on.is_empty() { loan_header } else { recalled_header })
+  header = if recalled_on.is_empty() { loan_header } else { recalled_header }
+  write_book(sample_meetings, loans, header)
+}
+
+// As in sample/book.csv.
+fn write_sample_book() {
+  write_first_case(["", "2027-01-13", "2027-01-13", "", "", ""])
 }
 
 fn notice_periods() -> Map<Text, Size> { Map<Text, Size>.of_pairs([("Ash", 1), ("Elm", 3)]) }
@@ -97,7 +103,7 @@ test "each loan is answered at each of its security's coming meetings" {
 }
 
 test "a loan that was recalled in time isn't too late the next day" {
-  write_first_case(["", "2027-01-13", "2027-01-13", "", "", ""])
+  write_sample_book()
   report = report_on("2027-01-14")
   expect outline(report) == [
     "M1: A recall by 2027-01-15, B too late, C on its way; 800 12000 5000",
@@ -130,6 +136,72 @@ test "a recall counts from the first business day on or after it was sent" {
   expect outline(report) == ["M: A on its way, B too late, C on its way, D too late; 500 0 1000"]
   expect listed(report.urgent) == "B too late for M, D too late for M"
   expect report.to_send.is_empty()
+}
+
+fn write_recall(sent: Str) {
+  write_book(sample_meetings, ["A,Ash,ACME,5,1,{sent}"], recalled_header)
+}
+
+test "a loan that should be back already is overdue, and urgent at each of its meetings" {
+  write_recall("2027-01-04")
+  report = report_on("2027-01-20")
+  totals = "0 on their way, 0 still to recall, 0 too late"
+  expect report.meetings.map(plan => "{plan}") == [
+    "M1, ACME with record date 2027-01-20: {totals}, 5 overdue",
+    "M4, DUNE with record date 2027-01-20: {totals}",
+    "M2, BOLT with record date 2027-02-01: {totals}",
+    "M3, ACME with record date 2027-02-10: {totals}, 5 overdue",
+  ]
+
+  expect report.urgent.map(entry => "{entry}") == [
+    "A, 5 ACME with Ash, recalled on 2027-01-04: overdue for M1",
+    "A, 5 ACME with Ash, recalled on 2027-01-04: overdue for M3",
+  ]
+
+  expect report.meetings.flat_map(plan => plan.loans) == report.urgent
+  expect report.to_send.is_empty()
+}
+
+fn answers_on(today: Str) -> Text {
+  listed(report_on(today).meetings.flat_map(plan => plan.loans))
+}
+
+test "a loan is on its way on the day that it's due back, and overdue the day after" {
+  (sent, due_back, day_after) = each(
+    ("2027-01-13", "2027-01-15", "2027-01-16"),
+    ("2027-01-14", "2027-01-19", "2027-01-20"),
+    ("2027-01-09", "2027-01-13", "2027-01-14"),
+  )
+
+  write_recall(sent)
+  expect answers_on(due_back) == "A on its way for M1, A on its way for M3"
+  expect answers_on(day_after) == "A overdue for M1, A overdue for M3"
+}
+
+test "a recall that's too late for one meeting is overdue for the next once it's due back" {
+  write_recall("2027-01-19")
+  expect answers_on("2027-01-20") == "A too late for M1, A on its way for M3"
+  expect answers_on("2027-01-21") == "A on its way for M3"
+  expect answers_on("2027-01-22") == "A overdue for M3"
+}
+
+test "an overdue loan has its own total, its usual place among the urgent, and nothing to send" {
+  write_sample_book()
+  Fs.files["loans.csv"].extend("\nG,Ash,ACME,40,1,2027-01-04\nH,Ash,CORE,9,1,2027-01-04")
+  report = report_on("2027-01-14", margin: 1)
+  expect "{report.meetings[0]}".ends_with(
+    ": 800 on their way, 12000 still to recall, 5000 too late, 40 overdue"
+  )
+  expect "{report.meetings[3]}".ends_with(
+    ": 5800 on their way, 12000 still to recall, 0 too late, 40 overdue"
+  )
+  expect listed(report.urgent) == "B too late for M1, G overdue for M1, G overdue for M3"
+  expect lines_to_send("2027-01-14", 1) == [
+    "A, 12000 ACME with Ash: recall by 2027-01-15 for M1, send today",
+    "D, 300 BOLT with Ash: recall by 2027-01-28 for M2, send on 2027-01-27",
+  ]
+
+  expect report.no_meeting.map(entry => entry.loan.id) == ["E", "F", "H"]
 }
 
 test "a repeated row is two loans, at each of two meetings that give the same day" {
@@ -199,7 +271,7 @@ test "a recall that's due today is sent today, and only its entry to send says s
 }
 
 test "a recalled loan gets no send day" {
-  write_first_case(["", "2027-01-13", "2027-01-13", "", "", ""])
+  write_sample_book()
   expect lines_to_send("2027-01-14", 1) == [
     "A, 12000 ACME with Ash: recall by 2027-01-15 for M1, send today",
     "D, 300 BOLT with Ash: recall by 2027-01-28 for M2, send on 2027-01-27",
