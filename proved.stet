@@ -301,3 +301,37 @@ pub proof fn loan_on_its_way_arrives(given: Terms, standing: Standing, meeting: 
     == (standing.loan.recalled_on is some(sent)
       and given.is_in_time(standing.loan, time.epoch_day(sent), meeting))
 }
+
+// A loan whose recall has had all of its business days before today never passes for on its way,
+// and is urgent at each of its meetings.
+pub proof fn late_return_is_chased(
+  given: Terms,
+  report: BookReport,
+  loans: [BookLoan],
+  meetings: [Meeting],
+  entry: BookLoan,
+  sent: Date,
+  notice: Size,
+) {
+  spec (sent_day, today) = (time.epoch_day(sent), time.epoch_day(given.today))
+  spec lead = notice + entry.loan.settlement_days
+
+  require given.is_right(report, loans, meetings), loans.has(entry)
+  require entry.recalled_on == sent, given.notice_days.get(entry.loan.borrower) == notice
+  require business_days(given.calendar, sent_day, today) > lead
+
+  claim every plan in report.meetings {
+    every each in plan.loans {
+      if each.loan == entry { each.answer is not :on_its_way }
+    }
+  }
+
+  claim every meeting in meetings {
+    if terms.belongs(entry, meeting, given.today) {
+      any each in report.urgent { each.loan == entry and each.meeting_id == meeting.id }
+    }
+  }
+
+  borrower_has_every_day(given.calendar, sent_day, u64(lead), today - 1)
+  coming_meetings_are_planned(given, report, loans, meetings)
+}
