@@ -7,16 +7,17 @@ None.
 1. If I recall on the day that I'm given, my shares are back by the record date.
 2. If I waited one day past my deadline, they wouldn't be.
 3. A weekend or a holiday never counts as a business day, and is never my deadline or my send day.
-4. I'm never given a date in the past. A loan is too late exactly when no recall from today on would settle in time, unless `plan_book` finds it on its way.
-5. Every loan in every file gets an answer, and the urgent list has exactly those that are due today or too late. In `plan_book`, every loan is under each of its meetings exactly once, or listed as having none.
+4. I'm never given a date in the past. A loan is too late exactly when no recall from today on would settle in time, unless `plan_book` finds it on its way or overdue.
+5. Every loan in every file gets an answer, and the urgent list has exactly those that are due today, too late or overdue. In `plan_book`, every loan is under each of its meetings exactly once, or listed as having none.
 6. Nothing is guessed or skipped. If a file or a row can't be read, or a borrower has no notice period, I get an error that says where, and no report.
-7. I'm never told to recall, today or later, unless the calendar covers every day from today to the record date. Nor am I told that a recall is on its way, unless it covers every day from when that was sent.
+7. I'm never told to recall, today or later, unless the calendar covers every day from today to the record date. Nor am I told that a recall is on its way or overdue, unless it covers every day from when that was sent.
 8. In any file that's accepted, each line below the header that isn't blank is exactly one loan, one meeting or one calendar date.
 9. If I send each listed recall on its deadline, the shares are back for every meeting that they could still make. A day later, they'd miss one.
 10. "On its way" means that the recall I sent settles by that record date. A recalled loan is never listed to send again.
-11. A meeting's three totals add up to its loans' shares.
+11. A meeting's four totals add up to its loans' shares.
 12. If I send a recall on its send day, the shares are back for every meeting that its deadline would make.
 13. A margin never changes a deadline, an answer or a total.
+14. An overdue loan is never "on its way", and is urgent at each of its meetings.
 
 ## Other rules
 - The weekend is Saturday and Sunday, and one calendar serves for both notice and settlement.
@@ -44,7 +45,9 @@ None.
 - A meeting's id, security and record date can't be blank, and nor can a loan's security. An id can't repeat, even among meetings that have passed. Ids are compared exactly, so `M1` and `m1` are two meetings.
 - Every loan's borrower needs a notice period, even if the loan has no meeting or has been recalled.
 - A loan whose `recalled_on` is blank or absent hasn't been recalled, and a date after today is malformed. `plan_recalls` ignores that column.
-- A recalled loan is on its way or too late at each of its meetings. Any other loan gets the answer that `plan_recalls` gives for that record date.
+- A recalled loan is overdue at each of its meetings if that recall should have settled before today. Until then, and on the day that it's due back, it's on its way or too late at each. Any other loan gets the answer that `plan_recalls` gives for that record date.
+- A loan with no coming meeting is never called overdue.
+- A meeting's line ends with its overdue shares, unless they're 0. The urgent list's title is "Due today or too late", though it has the overdue loans too.
 - Coming meetings are in order of record date, and then in the file's order. A meeting's loans, the loans with no meeting and the passed meetings are in their files' order. The urgent list goes by meeting, and then by loan.
 - A loan that has a recall day at any meeting is listed to send once, with its earliest deadline and the first meeting that gives it. That list is in order of deadline, and then in the files' order.
 - Totals are exact. They're held in 128 bits, so none is ever too large.

@@ -8,7 +8,7 @@ import ./deadline { Deadline }
 
 // Whether a loan's shares can be back by a meeting's record date.
 pub type Answer =
-  // A recall has been sent, and it settles by then.
+  // A recall has been sent, and it settles between today and then.
   | on_its_way
   // The recall that was sent settles after that. Or none was sent, and the last day has passed.
   | too_late
@@ -16,6 +16,8 @@ pub type Answer =
   | due_today
   // The last day to send a recall is this one, which is after today.
   | due_on(Date)
+  // The recall that was sent should have settled before today, yet the shares are still on loan.
+  | overdue
 
 Answer is Shown {
   fn text(self) -> Text {
@@ -24,6 +26,7 @@ Answer is Shown {
       :too_late => "{Deadline.too_late}"
       :due_today => "{Deadline.due_today}"
       :due_on(date) => "{Deadline.due_on(date)}"
+      :overdue => "overdue"
     }
   }
 }
@@ -39,12 +42,13 @@ pub spec fn Answer.is_right(
   record_day: Int,
 ) -> Bool {
   if recalled_on is some(sent) {
+    if calendar.settles_in_time(time.epoch_day(sent), lead, today - 1) { return self is :overdue }
     is_in_time = calendar.settles_in_time(time.epoch_day(sent), lead, record_day)
     return if is_in_time { self is :on_its_way } else { self is :too_late }
   }
 
   match self {
-    :on_its_way => false
+    :on_its_way | :overdue => false
     :too_late => Deadline.too_late.is_right(calendar, lead, today, record_day)
     :due_today => Deadline.due_today.is_right(calendar, lead, today, record_day)
     :due_on(date) => Deadline.due_on(date).is_right(calendar, lead, today, record_day)
@@ -126,7 +130,7 @@ pub fn Timetable.answer(
   record_date: Date,
   today: Date,
 ) -> Answer {
-  proved require lead >= 0 and @first <= today and record_date <= @last
+  proved require lead >= 0 and @first <= today <= @last and record_date <= @last
   proved require if recalled_on is some(sent) { @first <= sent }
   claim result.is_right(
     @calendar,
@@ -136,11 +140,12 @@ pub fn Timetable.answer(
     time.epoch_day(record_date),
   )
 
-  day = @last_day(lead, record_date.day_number()) else return :too_late
   if recalled_on is some(sent) {
-    return if sent.day_number() <= day { :on_its_way } else { :too_late }
+    if @settles_by(sent, lead, today.day_number() - 1) { return :overdue }
+    return if @settles_by(sent, lead, record_date.day_number()) { :on_its_way } else { :too_late }
   }
 
+  day = @last_day(lead, record_date.day_number()) else return :too_late
   if day < today.day_number() { return :too_late }
   if day == today.day_number() { :due_today } else { :due_on(Date.from_day_number(day)) }
 }
@@ -167,8 +172,15 @@ pub fn Timetable.send_day(self, deadline: Date, margin: u64, today: Date) -> Sen
   if day == today.day_number() { :today } else { :on(Date.from_day_number(day)) }
 }
 
+fn Timetable.settles_by(self, sent: Date, lead: Int, day: Int) -> Bool {
+  proved require lead >= 0 and @first <= sent and day <= time.epoch_day(@last)
+  claim result == @calendar.settles_in_time(time.epoch_day(sent), lead, day)
+
+  @last_day(lead, day) is some(last) and sent.day_number() <= last
+}
+
 // The last day to send a recall that takes `lead` business days, or none if that's before `first`.
-fn Timetable.last_day(self, lead: Int, record_day: DayNumber) -> DayNumber? {
+fn Timetable.last_day(self, lead: Int, record_day: Int) -> DayNumber? {
   proved require lead >= 0 and record_day <= time.epoch_day(@last)
   claim if result is some(day) {
     @calendar.is_business_day(day) and day >= time.epoch_day(@first)

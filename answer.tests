@@ -22,6 +22,17 @@ test "a loan that was recalled in time stays on its way" {
   expect answer_for(2, "2027-01-15", "2027-01-20", today) == "on its way"
 }
 
+test "a recall that takes no days is overdue the day after it's sent" {
+  expect answer_for(0, "2027-01-15", "2027-01-20", "2027-01-15") == "on its way"
+  expect answer_for(0, "2027-01-15", "2027-01-20", "2027-01-16") == "overdue"
+}
+
+test "nothing is overdue on the earliest date that there is" {
+  (today, record_date) = (date("0000-01-01"), date("0000-01-03"))
+  timetable = Timetable(Calendar([]), today, record_date)
+  expect timetable.answer(0, today, record_date, today) is :on_its_way
+}
+
 test "a recall that was sent on a closed day counts from the next business day" {
   sent = each("2027-01-16", "2027-01-18")
   expect answer_for(2, sent, "2027-01-20", "2027-01-19") == "too late"

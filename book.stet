@@ -58,12 +58,14 @@ pub data MeetingPlan {
   // The shares that are due today or later.
   still_to_recall: i128,
   too_late: i128,
+  overdue: i128,
 }
 
 MeetingPlan is Shown {
   fn text(self) -> Text {
+    overdue = if @overdue == 0 { "" } else { ", {@overdue} overdue" }
     "{@meeting}: {@on_their_way} on their way, {@still_to_recall} still to recall, "
-      + "{@too_late} too late"
+      + "{@too_late} too late{overdue}"
   }
 }
 
@@ -71,7 +73,7 @@ MeetingPlan is Shown {
 pub data BookReport {
   // The coming meetings by record date, with ties in the file's order.
   meetings: List<MeetingPlan>,
-  // Those of their loans that are due today or too late, in the same order.
+  // Those of their loans that are due today, too late or overdue, in the same order.
   urgent: List<Standing>,
   // Each loan that has a recall day, at the first meeting that gives its earliest one. They're in
   // order of that day, and then in the files' order.
@@ -214,7 +216,9 @@ fn urgent_of(plans: [MeetingPlan]) -> List<Standing> {
     any each in plans { each.loans.has(standing) }
   }
 
-  plans.flat_map(each => each.loans.filter(standing => standing.answer is :too_late | :due_today))
+  plans.flat_map(
+    each => each.loans.filter(standing => standing.answer is :too_late | :due_today | :overdue)
+  )
 }
 
 // What every answer depends on, besides its loan and its meeting.
@@ -228,7 +232,7 @@ spec fn Planner.terms(self) -> Terms {
 spec fn Planner.can_answer(self, entry: BookLoan, meeting: Meeting) -> Bool {
   @notice_days.has(entry.loan.borrower)
     and @timetable.first <= (entry.recalled_on else @today)
-    and @timetable.first <= @today
+    and @timetable.first <= @today <= @timetable.last
     and meeting.record_date <= @timetable.last
 }
 
@@ -265,19 +269,20 @@ fn Planner.plan_meeting(self, meeting: Meeting, loans: [BookLoan]) -> MeetingPla
   claim terms.has_right_totals(result)
 
   var standings = List<Standing>()
-  var on_their_way: i128 = 0, still_to_recall: i128 = 0, too_late: i128 = 0
+  var on_their_way: i128 = 0, still_to_recall: i128 = 0, too_late: i128 = 0, overdue: i128 = 0
   for entry in loans {
     standing = @standing(entry, meeting)
     match standing.answer {
       :on_its_way => on_their_way += entry.loan.shares
       :due_today | :due_on(_) => still_to_recall += entry.loan.shares
       :too_late => too_late += entry.loan.shares
+      :overdue => overdue += entry.loan.shares
     }
 
     standings.push(standing)
   }
 
-  MeetingPlan { meeting, loans: standings, on_their_way, still_to_recall, too_late }
+  MeetingPlan { meeting, loans: standings, on_their_way, still_to_recall, too_late, overdue }
 }
 
 fn Planner.recalls_to_send(self, coming: [Meeting], loans: [BookLoan]) -> List<Standing> {

@@ -72,7 +72,7 @@ fn error_on(today: Str) -> Text {
   "accepted"
 }
 
-// Each meeting's id, answers and three totals.
+// Each meeting's id, answers and first three totals.
 fn outline(report: BookReport) -> List<Text> {
   report.meetings.map(plan => {
     answers = plan.loans.map(each => "{each.loan.loan.id} {each.answer}").join(", ")
@@ -361,11 +361,20 @@ test "each part of the report is one line that's safe to print, whatever its tex
     recalled_on: day,
   }
 
+  plan = MeetingPlan {
+    meeting,
+    loans: [],
+    on_their_way: 0,
+    still_to_recall: 0,
+    too_late: 0,
+    overdue: 0,
+  }
+
   line = each(
     "{meeting}",
     "{loan}",
     "{Standing { loan, meeting_id: text, answer: :on_its_way }}",
-    "{MeetingPlan { meeting, loans: [], on_their_way: 0, still_to_recall: 0, too_late: 0 }}",
+    "{plan}",
   )
 
   expect not line.chars.any(char => char.is_unsafe_to_print())

@@ -34,6 +34,7 @@ pub fn counted_answer(
 ) -> Answer {
   if recalled_on is some(sent) {
     settles = business_days_after(business_days_after(sent, notice, holidays), settlement, holidays)
+    if settles < today { return :overdue }
     return if settles <= record_date { :on_its_way } else { :too_late }
   }
 
@@ -69,7 +70,15 @@ pub fn counted_book(
   days = today.through(meetings.map(meeting => meeting.record_date).max() else today)
   var by_loan = List.filled(loans.size, List<Standing>())
   for meeting in days.flat_map(day => meetings.filter(each => each.record_date == day)) {
-    var plan = MeetingPlan { meeting, loans: [], on_their_way: 0, still_to_recall: 0, too_late: 0 }
+    var plan = MeetingPlan {
+      meeting,
+      loans: [],
+      on_their_way: 0,
+      still_to_recall: 0,
+      too_late: 0,
+      overdue: 0,
+    }
+
     for n, entry in loans {
       if entry.loan.security != meeting.security { continue }
       (notice, settlement) = (notice_days[entry.loan.borrower], entry.loan.settlement_days)
@@ -82,7 +91,8 @@ pub fn counted_book(
       if answer is :on_its_way { plan.on_their_way += entry.loan.shares }
       if answer is :due_today | :due_on(_) { plan.still_to_recall += entry.loan.shares }
       if answer is :too_late { plan.too_late += entry.loan.shares }
-      if answer is :due_today | :too_late { report.urgent.push(standing) }
+      if answer is :overdue { plan.overdue += entry.loan.shares }
+      if answer is :due_today | :too_late | :overdue { report.urgent.push(standing) }
     }
 
     report.meetings.push(plan)

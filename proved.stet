@@ -261,7 +261,7 @@ pub proof fn totals_add_up(
 ) {
   require given.is_right(report, loans, meetings), report.meetings.has(plan)
 
-  claim plan.on_their_way + plan.still_to_recall + plan.too_late
+  claim plan.on_their_way + plan.still_to_recall + plan.too_late + plan.overdue
     == loans
       .filter(entry => entry.loan.security == plan.meeting.security)
       .sum(entry => entry.loan.shares)
@@ -293,13 +293,17 @@ pub proof fn no_loan_is_left_out(
   prove report.no_meeting.has(entry) != terms.has_meeting(entry, meetings, given.today)
 }
 
-// A loan is only on its way if a recall was sent that settles by the record date.
+// A loan is only on its way if a recall was sent that settles between today and the record date.
 pub proof fn loan_on_its_way_arrives(given: Terms, standing: Standing, meeting: Meeting) {
   require given.is_right_standing(standing, meeting)
 
+  spec (entry, yesterday) = (standing.loan, time.epoch_day(given.today) - 1)
+  spec lead = given.notice_days[entry.loan.borrower] + entry.loan.settlement_days
+
   claim (standing.answer is :on_its_way)
-    == (standing.loan.recalled_on is some(sent)
-      and given.is_in_time(standing.loan, time.epoch_day(sent), meeting))
+    == (entry.recalled_on is some(sent)
+      and given.is_in_time(entry, time.epoch_day(sent), meeting)
+      and not given.calendar.settles_in_time(time.epoch_day(sent), lead, yesterday))
 }
 
 // A loan whose recall has had all of its business days before today never passes for on its way,
@@ -334,4 +338,29 @@ pub proof fn late_return_is_chased(
 
   borrower_has_every_day(given.calendar, sent_day, u64(lead), today - 1)
   coming_meetings_are_planned(given, report, loans, meetings)
+  prove every plan in report.meetings {
+    if entry.loan.security == plan.meeting.security {
+      any each in report.urgent { each.loan == entry and each.meeting_id == plan.meeting.id }
+    }
+  } by {
+    if entry.loan.security == plan.meeting.security {
+      prove given.is_right_plan(plan, loans)
+      prove plan.loans.map(each => each.loan).has(entry)
+      prove any each in plan.loans {
+        each.loan == entry and each.answer is :overdue and each.meeting_id == plan.meeting.id
+      }
+
+      overdue_is_urgent(report.meetings, plan)
+    }
+  }
+}
+
+proof fn overdue_is_urgent(plans: [MeetingPlan], plan: MeetingPlan) {
+  require plans.has(plan)
+
+  claim every standing in plan.loans {
+    if standing.answer is :overdue {
+      plans.flat_map(each => terms.urgent_loans(each)).has(standing)
+    }
+  }
 }

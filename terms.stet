@@ -50,6 +50,7 @@ pub spec fn has_right_totals(plan: MeetingPlan) -> Bool {
     and plan.still_to_recall
       == plan.loans.sum(each => shares_if(each, each.answer is :due_today | :due_on(_)))
     and plan.too_late == plan.loans.sum(each => shares_if(each, each.answer is :too_late))
+    and plan.overdue == plan.loans.sum(each => shares_if(each, each.answer is :overdue))
 }
 
 pub spec fn shares_if(standing: Standing, is_counted: Bool) -> Int {
@@ -57,7 +58,7 @@ pub spec fn shares_if(standing: Standing, is_counted: Bool) -> Int {
 }
 
 pub spec fn urgent_loans(plan: MeetingPlan) -> List<Standing> {
-  plan.loans.filter(standing => standing.answer is :due_today | :too_late)
+  plan.loans.filter(standing => standing.answer is :due_today | :too_late | :overdue)
 }
 
 pub spec fn Terms.is_right_standing(self, standing: Standing, meeting: Meeting) -> Bool {

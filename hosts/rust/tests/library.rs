@@ -203,7 +203,8 @@ fn a_caller_reads_each_send_day_from_its_entry() {
 #[test]
 fn a_million_loans_and_5000_meetings_over_the_whole_range_of_dates() {
     // The meetings are on the last days of the years from 9999 back to 5000. Each has 200 loans of
-    // the most shares that a loan can have, and half of those were recalled in the year 0.
+    // the most shares that a loan can have, of which 50 were recalled in the year 0, and 50 a day
+    // ago.
     let mut text = "meeting_id,security,record_date\n".to_string();
     for i in 0..5000 {
         writeln!(text, "M{i},S{i},{}-12-31", 9999 - i).unwrap();
@@ -213,7 +214,7 @@ fn a_million_loans_and_5000_meetings_over_the_whole_range_of_dates() {
     let shares = 1_i128 << 56;
     let mut text = HEADER.replace('\n', ",recalled_on\n");
     for i in 0..1_000_000 {
-        let sent = if i < 500_000 { "0000-01-01" } else { "" };
+        let sent = ["0000-01-01", "2027-01-12", "", ""][i / 250_000];
         writeln!(text, "L{i},Elm,S{},{shares},1,{sent}", i % 5000).unwrap();
     }
     let loans = [write_file("book-loans.csv", &text)];
@@ -234,9 +235,14 @@ fn a_million_loans_and_5000_meetings_over_the_whole_range_of_dates() {
         assert_eq!(plan.meeting.id, format!("M{}", 4999 - i));
         assert_eq!(plan.loans.len(), 200);
         let totals = (plan.on_their_way, plan.still_to_recall, plan.too_late);
-        assert_eq!(totals, (100 * shares, 100 * shares, 0));
+        assert_eq!(totals, (50 * shares, 100 * shares, 0));
+        assert_eq!(plan.overdue, 50 * shares);
     }
-    assert!(report.urgent.is_empty() && report.no_meeting.is_empty());
+    assert_eq!(report.urgent.len(), 250_000);
+    for entry in &report.urgent {
+        assert_eq!(entry.answer, Answer::Overdue);
+    }
+    assert!(report.no_meeting.is_empty());
 
     // The last record date is a Friday, and a holiday.
     assert_eq!(report.to_send.len(), 500_000);
