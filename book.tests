@@ -331,6 +331,61 @@ test "a bad meeting or loan is refused, with its file and line" {
   expect error_on("2027-01-13").starts_with("{file}, line {line}: ")
 }
 
+fn write_typo(security: Str) {
+  write_book(["M1,{security},2027-01-20", "M3,ACME,2027-02-10"], ["A,Ash,ACME,5,1"])
+}
+
+test "a loan is refused if a coming meeting spells its security in another case or with blanks" {
+  typo = each("Acme", "AC ME", "ACME\u{a0}", "ACME\u{200b}")
+  write_typo(typo)
+  expect error_on("2027-01-14")
+    == "loans.csv, line 2: security: \"ACME\" differs from meeting M1's \"{typo}\" "
+      + "only in case or in blanks, which may be invisible"
+}
+
+test "a misspelled security comes before later rows and files, coverage and notice periods" {
+  write_sample_book()
+  match each(0..4) {
+    0 => {}
+    1 => change("loans.csv", "Ash", "Oak")
+    2 => write("holidays.csv", sample[..3])
+    else => Fs.files["loans.csv"].extend("\nG,Ash,ACME,many,1,")
+  }
+
+  files: List<Text> = ["loans.csv", "gone.csv"]
+  expect report_on("2027-01-14", files[..each(1, 2)]) fails Malformed {
+    file: "loans.csv",
+    line: 7,
+    ..,
+  }
+}
+
+test "a passed meeting's spelling doesn't count" {
+  write_typo("Acme")
+  expect listed(report_on("2027-01-21").to_send) == "A recall by 2027-02-08 for M3"
+}
+
+test "a loan whose security is near no coming meeting's has no meeting" {
+  write_book(sample_meetings, ["A,Ash,{each("core", "AMCE", "ACME.")},5,1"])
+  expect report_on("2027-01-14").no_meeting.map(entry => entry.loan.id) == ["A"]
+}
+
+test "two meetings may be spelled alike if no loan is near them" {
+  write_book(sample_meetings + ["M5,Dune,2027-01-27"], ["A,Ash,ACME,5,1"])
+  expect outline(report_on("2027-01-14"))[1..3] == ["M4: ; 0 0 0", "M5: ; 0 0 0"]
+}
+
+fn one_date_answer() -> Text {
+  (record_date, today) = (date("2027-01-20"), date("2027-01-14"))
+  report = recall.plan_recalls(["loans.csv"], "holidays.csv", record_date, notice_periods(), today)
+  "{report.recalls[0].deadline}"
+}
+
+test "the call for one record date takes any spelling of a security" {
+  write_book(sample_meetings, ["A,Ash,acme,5,1"])
+  expect one_date_answer() == "recall by 2027-01-15"
+}
+
 test "each problem comes before those that were there already" {
   write_first_case()
   change("loans.csv", "F,Ash", "F,Oak")
