@@ -534,3 +534,69 @@ test "the book is refused exactly when a day that some answer rests on isn't cov
     expect error_on("{today}").ends_with("has to cover {sorted[0]} to {sorted[days.size - 1]}")
   }
 }
+
+// No two of these are alike, since only blanks and the case of A to Z are ignored.
+table Stem    | text: Str {
+  plain       | "az"
+  swapped     | "za"
+  accent      | "azé"
+  upper       | "azÉ"
+  soft_hyphen | "az\u{ad}"
+}
+
+table Blank  | text: Str {
+  space      | " "
+  tab        | "\t"
+  no_break   | "\u{a0}"
+  zero_width | "\u{200b}"
+  order_mark | "\u{feff}"
+}
+
+type Place = Int where 0 <= it <= 2
+data Spelling { stem: Stem, capitals: Place, blank: (Blank, Place)? }
+
+// The security as its cell is read, without any space or tab around it.
+fn Spelling.text(self) -> Text {
+  var text = @stem.text[..@capitals].upper_ascii() + @stem.text[@capitals..]
+  if @blank is some((blank, at)) { text.insert(at, blank.text) }
+  copy text.trim()
+}
+
+test "a loan is under each coming meeting that's spelled like it, or else it's refused" (
+  loans: List<Spelling>,
+  meetings: List<(Spelling, Bool)>,
+) {
+  // Each loan is tried with a meeting of its own too, so that an exact match hides no other.
+  rows = meetings + if each(false, true) { loans.map(loan => (loan, true)) } else { [] }
+  write_book(
+    List.filled_by(rows.size, n => {
+      "M{n},{rows[n].0.text()},{if rows[n].1 { "2027-01-14" } else { "2027-01-13" }}"
+    }),
+    List.filled_by(loans.size, n => "L{n},Ash,{loans[n].text()},5,1"),
+  )
+
+  var pairs = List<Text>()
+  for n, loan in loans {
+    var reasons = List<Text>()
+    for m, (spelling, is_coming) in rows {
+      if not is_coming or spelling.stem != loan.stem { continue }
+      pairs.push("L{n} M{m}")
+      if spelling.text() != loan.text() {
+        reasons.push("\"{loan.text()}\" differs from meeting M{m}'s \"{spelling.text()}\"")
+      }
+    }
+
+    if not reasons.is_empty() {
+      _ = report_on("2027-01-14") catch Malformed(e) {
+        expect e.file == "loans.csv" and e.line == n + 2
+        expect reasons.any(reason => e.reason.contains(reason))
+        return
+      }
+
+      panic("L{n} was left out of a meeting")
+    }
+  }
+
+  standings = report_on("2027-01-14").meetings.flat_map(plan => plan.loans)
+  expect standings.map(each => "{each.loan.loan.id} {each.meeting_id}").sorted() == pairs.sorted()
+}

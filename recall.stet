@@ -110,6 +110,9 @@ export fn plan_book(
     }
   }
 
+  // No loan misses a meeting for the case of a letter, or for a blank.
+  claim if succeeds { terms.has_alike_loans(result, loans_read()) }
+
   // A margin adds the send days to a report that was planned without it, and changes nothing else.
   claim if succeeds {
     any input.read_holidays returned holidays {

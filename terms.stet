@@ -37,6 +37,26 @@ pub spec fn has_meeting(entry: BookLoan, meetings: [Meeting], today: Date) -> Bo
   any meeting in meetings { belongs(entry, meeting, today) }
 }
 
+// Two securities are alike if they differ at most in the case of A to Z and in blanks.
+pub spec fn are_alike(a: [u8], b: [u8]) -> Bool { folded(a) == folded(b) }
+
+pub spec fn folded(security: [u8]) -> List<Int> {
+  utf8_chars(security)
+    .filter(n => not is_blank_char(n))
+    .map(n => if 65 <= n <= 90 { n + 32 } else { n })
+}
+
+// Each loan is under every meeting of the report whose security is like its own.
+pub spec fn has_alike_loans(report: BookReport, loans: [BookLoan]) -> Bool {
+  every plan in report.meetings {
+    every entry in loans {
+      if are_alike(entry.loan.security, plan.meeting.security) {
+        plan.loans.map(standing => standing.loan).has(entry)
+      }
+    }
+  }
+}
+
 // The plan has each loan of its meeting's security once, in order.
 pub spec fn Terms.is_right_plan(self, plan: MeetingPlan, loans: [BookLoan]) -> Bool {
   plan.loans.map(standing => standing.loan)
