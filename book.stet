@@ -84,7 +84,7 @@ pub data BookReport {
   passed: List<Meeting>,
 }
 
-fn Meeting.is_coming(self, today: Date) -> Bool { @record_date >= today }
+pub fn Meeting.is_coming(self, today: Date) -> Bool { @record_date >= today }
 
 pub fn check_coverage(
   file: Str,

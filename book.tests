@@ -41,7 +41,7 @@ fn write_first_case(recalled_on: [Str] = []) {
     "C,Elm,ACME,800,1",
     "D,Ash,BOLT,300,1",
     "E,Ash,CORE,50,1",
-    "F,Ash,acme,70,1",
+    "F,Ash,AMCE,70,1",
   ]
 
   for n, day in recalled_on { loans[n].add(",{day}") }
@@ -345,6 +345,7 @@ test "a loan is refused if a coming meeting spells its security in another case 
 
 test "a misspelled security comes before later rows and files, coverage and notice periods" {
   write_sample_book()
+  change("loans.csv", "AMCE", "acme")
   match each(0..4) {
     0 => {}
     1 => change("loans.csv", "Ash", "Oak")
@@ -358,6 +359,11 @@ test "a misspelled security comes before later rows and files, coverage and noti
     line: 7,
     ..,
   }
+}
+
+test "a misspelled security is printed escaped" {
+  write_typo("AC\u{85}ME")
+  expect error_on("2027-01-14").contains(`meeting M1's "AC\u{85}ME"`)
 }
 
 test "a passed meeting's spelling doesn't count" {
@@ -443,7 +449,7 @@ type Period = Int where 0 <= it <= 4
 
 table Security | symbol: Str {
   acme         | "ACME"
-  lower_acme   | "acme"
+  swapped      | "AMCE"
   bolt         | "BOLT"
 }
 

@@ -6,6 +6,7 @@ import system
 import time { Date }
 import ./book { BookLoan, Meeting }
 import ./schedule { Loan }
+import ./spelling { Spellings }
 
 // Each record of a calendar gives one holiday, in order.
 pub spec fn has_holidays(text: [u8], holidays: [Date]) -> Bool {
@@ -78,9 +79,10 @@ pub spec fn spells_recall(cell: [u8], recalled_on: Date?, today: Date) -> Bool {
 }
 
 // Nothing is wrong with this loan file for the whole book, and it's written in the plain ways.
-pub spec fn is_good_book_file(text: [u8], today: Date) -> Bool {
+pub spec fn is_good_book_file(text: [u8], today: Date, spellings: Spellings) -> Bool {
   is_good_loan_file(text) and has_book_columns(header(text)) and every record in records(text) {
     not is_blank(cell(header(text), record, "security"))
+      and not spellings.has_near_miss(cell(header(text), record, "security"))
       and is_good_recall(cell(header(text), record, "recalled_on"), today)
   }
 }

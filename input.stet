@@ -11,6 +11,7 @@ import ./contents
 import ./message { printable }
 import ./schedule { Loan }
 import ./sheet { BadLine, Column, Sheet }
+import ./spelling { Spellings }
 
 // A file couldn't be read as UTF-8 text. The reason is a word such as "missing" or "denied".
 pub data Unreadable { file: Text, reason: Text }
@@ -23,7 +24,7 @@ Unreadable is Shown {
 pub data Malformed { file: Text, line: Int, reason: Text }
 
 Malformed is Shown {
-  fn text(self) -> Text { "{printable(@file)}, line {@line}: {@reason}" }
+  fn text(self) -> Text { "{printable(@file)}, line {@line}: {printable(@reason)}" }
 }
 
 // Each reader returns all that its file holds, and refuses only a file that has something wrong.
@@ -62,22 +63,29 @@ pub fn read_loans(file: Str) -> List<Loan> fails Unreadable | Malformed {
 }
 
 // Reads a loan file for the whole book, where each loan needs a security and may have been
-// recalled.
-pub fn read_book_loans(file: Str, today: Date) -> List<BookLoan> fails Unreadable | Malformed {
+// recalled. No security may be a near miss of one of the meetings' `spellings`.
+pub fn read_book_loans(file: Str, today: Date, spellings: Spellings) -> List<BookLoan>
+    fails Unreadable | Malformed {
   claim if succeeds {
     any io.read_text(path, _) returned text {
       path == system.any_path(file) and contents.has_book_loans(text, result, today)
     }
   }
 
+  claim if succeeds {
+    every entry in result { not spellings.has_near_miss(entry.loan.security) }
+  }
+
   claim if fails {
     is_unreadable(file) or any io.read_text(path, _) returned text {
-      path == system.any_path(file) and not contents.is_good_book_file(text, today)
+      path == system.any_path(file) and not contents.is_good_book_file(text, today, spellings)
     }
   }
 
   text = read_text(file)
-  parse_book_loans(text, today) catch e { fail Malformed { file, line: e.line, reason: e.reason } }
+  parse_book_loans(text, today, spellings) catch e {
+    fail Malformed { file, line: e.line, reason: e.reason }
+  }
 }
 
 pub fn read_meetings(file: Str) -> List<Meeting> fails Unreadable | Malformed {
@@ -155,10 +163,14 @@ fn parse_loans(text: Str) -> List<Loan> fails BadLine {
   loans
 }
 
-fn parse_book_loans(text: Str, today: Date) -> List<BookLoan> fails BadLine {
+fn parse_book_loans(text: Str, today: Date, spellings: Spellings) -> List<BookLoan> fails BadLine {
   claim terminates
   claim if succeeds { contents.has_book_loans(text, result, today) }
-  claim if contents.is_good_book_file(text, today) { succeeds }
+  claim if succeeds {
+    every entry in result { not spellings.has_near_miss(entry.loan.security) }
+  }
+
+  claim if contents.is_good_book_file(text, today, spellings) { succeeds }
 
   var rows = Sheet.open(text), loans = List<BookLoan>()
   columns = LoanColumns.find(rows)
@@ -171,10 +183,11 @@ fn parse_book_loans(text: Str, today: Date) -> List<BookLoan> fails BadLine {
 
     // Each record that has been passed gave the loan at its position.
     invariant every i, entry in loans { contents.is_book_loan(header, records[i], entry, today) }
+    invariant every entry in loans { not spellings.has_near_miss(entry.loan.security) }
 
     prove loans.size < records.size and rows.row() == records[loans.size]
     loan = columns.loan(rows)
-    _ = rows.filled_text(columns.security)
+    check_security(rows, columns.security, spellings)
     loans.push(BookLoan { loan, recalled_on: recall_date(rows, recalled_on, today) })
   }
 
@@ -224,6 +237,22 @@ fn LoanColumns.loan(self, rows: Sheet) -> Loan fails BadLine {
     shares: rows.count(@shares),
     settlement_days: rows.count(@settlement_days),
   }
+}
+
+// Refuses a security that's blank, or that would leave the loan out of a meeting that's likely its
+// own.
+fn check_security(rows: Sheet, column: Column, spellings: Spellings) fails BadLine {
+  proved require rows.has_cell(column)
+  claim fails
+    == (contents.is_blank(rows.cell(column)) or spellings.has_near_miss(rows.cell(column)))
+
+  security = rows.filled_text(column)
+  meeting = spellings.near_miss(security) else return
+  fail rows.bad_cell(
+    column,
+    "\"{security}\" differs from meeting {meeting.id}'s \"{meeting.security}\" "
+      + "only in case or in blanks, which may be invisible",
+  )
 }
 
 // Reads when the current row's loan was recalled, or returns none if it hasn't been.

@@ -436,7 +436,8 @@ test "a meeting's first bad row is refused, with its line" {
 
 fn book_in(contents: [u8]) -> List<BookLoan> {
   Fs.files["loans.csv"] = contents
-  read_book_loans("loans.csv", date("2027-01-13"))
+  today = date("2027-01-13")
+  read_book_loans("loans.csv", today, Spellings([], today))
 }
 
 fn book_error(contents: [u8]) -> Text {

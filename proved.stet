@@ -136,7 +136,7 @@ pub proof fn listed_recall_loses_no_vote(
   spec coming = report.meetings.map(plan => plan.meeting)
   spec open = coming.filter(each => given.can_make(entry, each))
   spec first = open[0]
-  due_day_is_the_last(given, recall, first)
+  terms.due_day_is_the_last(given, recall, first)
   coming_meetings_are_planned(given, report, loans, meetings)
   prove meetings.has(first) and terms.belongs(entry, first, given.today)
   prove every meeting in open { first.record_date <= meeting.record_date }
@@ -206,17 +206,6 @@ pub proof fn send_day_leaves_the_margin(
 // Those from `from` on that are before `to`.
 spec fn business_days(calendar: Calendar, from: Int, to: Int) -> Int {
   range_list(from, to).count(day => calendar.is_business_day(day))
-}
-
-proof fn due_day_is_the_last(given: Terms, recall: Standing, meeting: Meeting) {
-  require given.is_right_standing(recall, meeting), given.can_make(recall.loan, meeting)
-
-  spec day = given.day_of(recall)
-
-  claim recall.answer is :due_today | :due_on(_)
-  claim day >= time.epoch_day(given.today) and given.calendar.is_business_day(day)
-  claim given.is_in_time(recall.loan, day, meeting)
-  claim not given.is_in_time(recall.loan, day + 1, meeting)
 }
 
 proof fn coming_meetings_are_planned(

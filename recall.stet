@@ -7,6 +7,7 @@ import ./book { BookLoan, BookReport }
 import ./calendar { Calendar, DatesNotCovered }
 import ./input { Malformed, Unreadable }
 import ./schedule { Loan, NoNoticePeriod, Report }
+import ./spelling { Spellings }
 import ./terms { Terms }
 
 // Reads the loan files and the holiday calendar, and finds the latest day to recall each loan so
@@ -82,6 +83,8 @@ spec fn lacks_notice(notice_days: Map<Text, Size>) -> Bool {
 // Plans every loan against each coming meeting for its security, and counts the recalls that the
 // loan files say were sent. It takes a meetings file where `plan_recalls` takes a record date.
 //
+// A loan is malformed if its security differs from a coming meeting's only in case or in blanks.
+//
 // If any meeting is coming, the calendar has to cover every day up to the latest record date. That
 // starts from today, or from the earliest recall that was sent for a loan that has a meeting.
 //
@@ -128,8 +131,12 @@ export fn plan_book(
   // The files that are read are those that were given, and every loan file is, in order.
   claim before input.read_holidays(file) { file == holiday_file }
   claim before input.read_meetings(file) { file == meetings_file }
-  claim before input.read_book_loans(file, day) {
+  claim before input.read_book_loans(file, day, _) {
     loan_files.get(input.read_book_loans.calls.size) == file and day == today
+  }
+
+  claim before input.read_book_loans(_, _, spellings) {
+    any input.read_meetings returned meetings { spellings.are_of(meetings, today) }
   }
 
   claim if succeeds { input.read_book_loans.calls.size == loan_files.size }
@@ -144,19 +151,23 @@ export fn plan_book(
 
   holidays = input.read_holidays(holiday_file)
   meetings = input.read_meetings(meetings_file)
+  spellings = Spellings(meetings, today)
 
   var loans = List<BookLoan>()
   for file in loan_files {
     invariant loans == loans_read()
+    invariant every entry in loans { not spellings.has_near_miss(entry.loan.security) }
 
-    loans.append(input.read_book_loans(file, today))
+    loans.append(input.read_book_loans(file, today, spellings))
   }
 
   book.check_coverage(holiday_file, holidays, loans, meetings, today)
   var report = book.plan(loans, meetings, Calendar(holidays), notice_days, today)
+  spec given = Terms { calendar: Calendar(holidays), notice_days, today }
+  proof terms.alike_loans_are_planned(given, report, loans, meetings)
   if margin is some(days) {
     spec plain = report
-    spec given = Terms { calendar: Calendar(holidays), notice_days, today }
+    proof terms.recalls_are_due_on_open_days(given, plain, loans, meetings)
     book.add_send_days(edit report.to_send, days, Calendar(holidays), today)
     proof terms.send_days_keep_it_right(given, report, plain, days, loans, meetings)
   }

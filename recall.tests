@@ -89,6 +89,7 @@ test "an error is one line that's safe to print, whatever text it quotes" (text:
   message = each(
     "{Unreadable { file: text, reason: "missing" }}",
     "{Malformed { file: text, line: 1, reason: "a quote isn't closed" }}",
+    "{Malformed { file: "loans.csv", line: 2, reason: text }}",
     "{DatesNotCovered { file: text, listed: none, today: day, record_date: day }}",
     "{NoNoticePeriod { borrower: text, loan_id: "L1" }}",
     "{NoNoticePeriod { borrower: "Oak", loan_id: text }}",

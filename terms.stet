@@ -40,6 +40,8 @@ pub spec fn has_meeting(entry: BookLoan, meetings: [Meeting], today: Date) -> Bo
 // Two securities are alike if they differ at most in the case of A to Z and in blanks.
 pub spec fn are_alike(a: [u8], b: [u8]) -> Bool { folded(a) == folded(b) }
 
+pub spec fn is_near_miss(a: [u8], b: [u8]) -> Bool { are_alike(a, b) and a != b }
+
 pub spec fn folded(security: [u8]) -> List<Int> {
   utf8_chars(security)
     .filter(n => not is_blank_char(n))
@@ -201,6 +203,36 @@ pub spec fn are_needed(
     })
 }
 
+// A right report's recalls are each due on a business day from today on.
+pub proof fn recalls_are_due_on_open_days(
+  given: Terms,
+  report: BookReport,
+  loans: [BookLoan],
+  meetings: [Meeting],
+) {
+  require given.is_right(report, loans, meetings)
+
+  claim every recall in report.to_send {
+    given.day_of(recall) >= time.epoch_day(given.today)
+      and given.calendar.is_business_day(given.day_of(recall))
+  } by {
+    spec coming = report.meetings.map(plan => plan.meeting)
+    prove given.is_right_recall(recall, coming)
+    due_day_is_the_last(given, recall, coming.filter(each => given.can_make(recall.loan, each))[0])
+  }
+}
+
+pub proof fn due_day_is_the_last(given: Terms, recall: Standing, meeting: Meeting) {
+  require given.is_right_standing(recall, meeting), given.can_make(recall.loan, meeting)
+
+  spec day = given.day_of(recall)
+
+  claim recall.answer is :due_today | :due_on(_)
+  claim day >= time.epoch_day(given.today) and given.calendar.is_business_day(day)
+  claim given.is_in_time(recall.loan, day, meeting)
+  claim not given.is_in_time(recall.loan, day + 1, meeting)
+}
+
 // Send days leave a right report right.
 pub proof fn send_days_keep_it_right(
   given: Terms,
@@ -218,5 +250,29 @@ pub proof fn send_days_keep_it_right(
   prove report.to_send.map(recall => recall.loan) == plain.to_send.map(recall => recall.loan)
   prove every i, recall in report.to_send {
     given.is_right_recall(recall, coming) and given.day_of(recall) == given.day_of(plain.to_send[i])
+  }
+}
+
+// If no loan is a near miss of a coming meeting, a right report has each under all that are like
+// it.
+pub proof fn alike_loans_are_planned(
+  given: Terms,
+  report: BookReport,
+  loans: [BookLoan],
+  meetings: [Meeting],
+) {
+  require given.is_right(report, loans, meetings)
+  require every entry in loans {
+    every meeting in meetings {
+      meeting.record_date < given.today or not is_near_miss(entry.loan.security, meeting.security)
+    }
+  }
+
+  claim has_alike_loans(report, loans)
+
+  spec coming = report.meetings.map(plan => plan.meeting)
+  prove every meeting in coming { meetings.has(meeting) and meeting.record_date >= given.today }
+  prove every plan in report.meetings {
+    coming.has(plan.meeting) and given.is_right_plan(plan, loans)
   }
 }

@@ -4,4 +4,4 @@ B,Elm,ACME,5000,2,2027-01-13
 C,Elm,ACME,800,1,2027-01-13
 D,Ash,BOLT,300,1,
 E,Ash,CORE,50,1,
-F,Ash,acme,70,1,
+F,Ash,AMCE,70,1,

@@ -96,7 +96,7 @@ Recalls to send (2):
   D, 300 BOLT with Ash: recall by 2027-01-28 for M2
 Loans with no coming meeting (2):
   E, 50 CORE with Ash
-  F, 70 acme with Ash
+  F, 70 AMCE with Ash
 Passed meetings (1):
   M0, CORE with record date 2027-01-12
 "
