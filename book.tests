@@ -392,6 +392,25 @@ test "the call for one record date takes any spelling of a security" {
   expect one_date_answer() == "recall by 2027-01-15"
 }
 
+test "a file with unusual line ends is refused, and isn't read as all header" {
+  write_sample_book()
+  end = each("\u{85}", "\u{2028}", "\u{2029}", "\u{b}", "\u{c}", "\u{1e}")
+  change("loans.csv", "\n", end)
+  expect report_on("2027-01-14") fails Malformed { file: "loans.csv", line: 1, .. }
+  expect one_date_answer() fails Malformed { file: "loans.csv", line: 1, .. }
+
+  write("meetings.csv", ["{meeting_header},note{end}M1,ACME,2027-01-20,x{end}"])
+  expect report_on("2027-01-14") fails Malformed { file: "meetings.csv", line: 1, .. }
+  write("holidays.csv", ["date,name{end}2027-01-01,x{end}"])
+  expect report_on("2027-01-14") fails Malformed { file: "holidays.csv", line: 1, .. }
+}
+
+test "a heading may have a tab, and a cell below it any control character" {
+  write_book(sample_meetings, ["A\u{85}1,Ash,ACME,5,1"], loan_header.replace("shares", "shares\t"))
+  expect "{report_on("2027-01-14").to_send[0]}"
+    == `A\u{85}1, 5 ACME with Ash: recall by 2027-01-15 for M1`
+}
+
 test "each problem comes before those that were there already" {
   write_first_case()
   change("loans.csv", "F,Ash", "F,Oak")
