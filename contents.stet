@@ -142,10 +142,22 @@ pub spec fn has_loan_columns(header: [List<u8>]) -> Bool {
     and has_column(header, "settlement_days")
 }
 
-// The text is CSV to its end, and each record is as wide as the header.
+// The text is CSV to its end, its header hides no other line, and each record is as wide as that.
 spec fn is_sheet(text: [u8]) -> Bool {
   is_csv(csv.without_bom(text, true))
+    and is_plain_header(header(text))
     and every record in records(text) { record.size == header(text).size }
+}
+
+pub spec fn is_plain_header(header: [List<u8>]) -> Bool {
+  every heading in header {
+    every n in utf8_chars(heading) { not may_end_a_line(n) }
+  }
+}
+
+// A line or paragraph separator, or any control character but a tab.
+pub spec fn may_end_a_line(n: Int) -> Bool {
+  n == 0x2028 or n == 0x2029 or (n <= 0x1f and n != 9) or 0x7f <= n <= 0x9f
 }
 
 // The text is the CSV that we accept, in which each row is one line, even if it's blank.

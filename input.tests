@@ -477,3 +477,25 @@ test "only the book refuses two recalled_on columns" {
   expect book_error(text) == "loans.csv, line 1: the header has more than one column recalled_on"
   expect loan_error(text) == "accepted"
 }
+
+const odd_heading = "a heading has a control character or an unusual line end"
+
+test "any file is refused exactly if a heading has a character that could end a line" {
+  code = if each(true, false) { each(0..=0xa0) } else { each(0x2027..=0x202a) }
+  if code is 10 | 13 { return }  // Those are line breaks, which no cell may have.
+
+  char = Char.of(u32(code)) else panic("that's a character")
+  cell = "\"{each("{char}note", "no{char}te", "note{char}").replace("\"", "\"\"")}\""
+  is_refused = code is 0..=8 | 11..=0x1f | 0x7f..=0x9f | 0x2028 | 0x2029
+  expected = if is_refused { "line 2: {odd_heading}" } else { "accepted" }
+
+  // The form feed is a blank row, and no header.
+  header = "\u{c}\n{loan_header},date,meeting_id,record_date"
+  row = "L1,Ash,ACME,5,1,2027-01-18,M1,2027-01-20"
+  for error in errors_of("{header},{cell}\n{row},x") { expect error.ends_with(expected) }
+  for error in errors_of("{header},note\n{row},{cell}") { expect error == "accepted" }
+}
+
+fn errors_of(text: Str) -> [Text; 4] {
+  [loan_error(text), book_error(text), holiday_error(text), meeting_error(text)]
+}
