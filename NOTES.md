@@ -34,6 +34,7 @@ None.
 - A count may be written as `5.0` or `1e+05`, but not as `5.000`, which could mean five thousand, or as Excel's `1.2E+07`, which may have been rounded.
 - A date in any file may have midnight after it, as in `2027-01-18 00:00:00`, but no other time. Or it may have a zone, as in `2027-01-18Z` or `2027-01-18-05:00`, which is ignored.
 - Column names ignore case. A column that's used can be there only once, and the others may repeat.
+- In any file, a heading can't hold U+2028, U+2029 or a control character other than a tab, even in a column that isn't used. A cell below the header can, apart from LF and CR.
 - Spaces and tabs around a cell's text are ignored, and so is a byte-order mark. But a space outside a cell's quotes is an error.
 - A row whose cells are all blank is ignored, however many it has, and even above the header, unless a cell has a line break. Any other row has to have as many cells as the header.
 - A file with only its header has no loans, meetings or dates. An empty file, or a header that lacks a column, is an error.

@@ -150,13 +150,15 @@ spec fn is_sheet(text: [u8]) -> Bool {
 }
 
 pub spec fn is_plain_header(header: [List<u8>]) -> Bool {
-  every heading in header {
-    every n in utf8_chars(heading) { not may_end_a_line(n) }
-  }
+  every heading in header { is_plain_heading(heading) }
+}
+
+pub spec fn is_plain_heading(heading: [u8]) -> Bool {
+  every n in utf8_chars(heading) { not may_end_a_line(n) }
 }
 
 // A line or paragraph separator, or any control character but a tab.
-pub spec fn may_end_a_line(n: Int) -> Bool {
+spec fn may_end_a_line(n: Int) -> Bool {
   n == 0x2028 or n == 0x2029 or (n <= 0x1f and n != 9) or 0x7f <= n <= 0x9f
 }
 

@@ -58,14 +58,29 @@ const line_breaks = ascii_set("\r\n")
 const line_break_reason = "a cell has a line break, perhaps from a stray quote"
 
 pub fn Sheet.open(text: Str) -> Sheet fails BadLine {
-  claim contents.is_csv(csv.without_bom(text, true)) == (succeeds and result.is_csv())
+  claim (succeeds and result.is_csv())
+    == (contents.is_csv(csv.without_bom(text, true))
+      and contents.is_plain_header(contents.header(text)))
   claim if succeeds {
     result.headings() == contents.header(text) and result.remaining() == contents.records(text)
   }
 
   var reader = csv.reader(text, ',')
   if not next_filled_row(edit reader) { return Sheet { reader, header: [], header_line: 1 } }
+
+  // A file whose lines end in such a character would pass for a header with no rows.
+  if not reader.row.all(heading => is_plain_heading(heading)) {
+    reason = "a heading has a control character or an unusual line end"
+    fail BadLine { line: reader.line, reason }
+  }
+
   Sheet { header: reader.row, header_line: reader.line, reader }
+}
+
+fn is_plain_heading(heading: Str) -> Bool {
+  claim result == contents.is_plain_heading(heading)
+
+  heading.chars.all(char => Int(char) is not 0..=8 | 10..=0x1f | 0x7f..=0x9f | 0x2028 | 0x2029)
 }
 
 // Finds a column that the caller needs. If two had its name, taking either would be a guess.
