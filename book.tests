@@ -411,6 +411,30 @@ test "a heading may have a tab, and a cell below it any control character" {
     == `A\u{85}1, 5 ACME with Ash: recall by 2027-01-15 for M1`
 }
 
+fn write_recall_under(heading: Str) {
+  write_book(sample_meetings, ["A,Ash,ACME,5,1,2027-01-13"], "{loan_header},{heading}")
+}
+
+test "the book refuses a heading that's nearly recalled_on, and one record date ignores it" {
+  heading = each("Recalled On", "recalledOn", "recalled-on", "recalled_on\u{a0}")
+  write_recall_under(heading)
+  if each(false, true) {
+    change("loans.csv", "settlement_days", "settlement_days,recalled_on")
+    change("loans.csv", "2027-01-13", "2027-01-13,2027-01-13")
+  }
+
+  expect error_on("2027-01-14")
+    == "loans.csv, line 1: the heading \"{heading}\" has to be spelled recalled_on"
+  expect one_date_answer() == "recall by 2027-01-15"
+}
+
+test "recalled_on is read in any case, and a column with another name is ignored" {
+  write_recall_under("RECALLED_ON")
+  expect answers_on("2027-01-14") == "A on its way for M1, A on its way for M3"
+  write_recall_under("recall_date")
+  expect listed(report_on("2027-01-14").to_send) == "A recall by 2027-01-15 for M1"
+}
+
 test "each problem comes before those that were there already" {
   write_first_case()
   change("loans.csv", "F,Ash", "F,Oak")
