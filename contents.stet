@@ -132,6 +132,7 @@ spec fn has_meeting_columns(header: [List<u8>]) -> Bool {
 spec fn has_book_columns(header: [List<u8>]) -> Bool {
   has_loan_columns(header)
     and (has_column(header, "recalled_on") or lacks_column(header, "recalled_on"))
+    and not misspells_column(header, "recalled_on")
 }
 
 pub spec fn has_loan_columns(header: [List<u8>]) -> Bool {
@@ -205,6 +206,18 @@ pub spec fn has_column(header: [List<u8>], name: [u8]) -> Bool {
 
 pub spec fn lacks_column(header: [List<u8>], name: [u8]) -> Bool {
   every heading in header { not is_named(heading, name) }
+}
+
+// A heading has the letters of `name`, but isn't read as it, so its cells would be passed over.
+pub spec fn misspells_column(header: [List<u8>], name: [u8]) -> Bool {
+  any heading in header {
+    letters(heading) == letters(name) and not is_named(heading, name)
+  }
+}
+
+// Just the letters A to Z, in lower case.
+pub spec fn letters(text: [u8]) -> List<u8> {
+  text.filter(byte => byte is 'A'..='Z' | 'a'..='z').map(byte => byte.lower_ascii())
 }
 
 // The cell of `record` that's under the heading `name`, without the spaces around it.

@@ -499,3 +499,34 @@ test "any file is refused exactly if a heading has a character that could end a 
 fn errors_of(text: Str) -> [Text; 4] {
   [loan_error(text), book_error(text), holiday_error(text), meeting_error(text)]
 }
+
+type Gap = Int where 0 <= it <= 10
+
+test "a recall under a heading with the letters of recalled_on is read or refused, and never lost" (
+  capitals: [Bool; 10],
+  extras: List<(Gap, Char)>,
+) {
+  var heading = ""
+  for at in 0..=10 {
+    for (gap, char) in extras {
+      if gap == at and char is not 'A'..='Z' | 'a'..='z' { heading.push_char(char) }
+    }
+
+    letter = "recalledon".slice(at, at + 1) else break
+    heading.add(if capitals[at] { letter.upper_ascii() } else { letter.lower_ascii() })
+    if at == 7 { heading.add(each("", "_")) }
+  }
+
+  // With one more letter, it's another name.
+  other = each("", "s")
+  text = "{loan_header},\"{heading.replace("\"", "\"\"")}{other}\"\nL1,Ash,ACME,5,1,2027-01-12"
+  if loan_error(text) != "accepted" {
+    expect book_error(text) == loan_error(text)
+  } else if other != "" {
+    expect book_in(text)[0].recalled_on is none
+  } else if heading.trim().lower_ascii() == "recalled_on" {
+    expect book_in(text)[0].recalled_on == date("2027-01-12")
+  } else {
+    expect book_in(text) fails Malformed { line: 1, .. }
+  }
+}
