@@ -48,6 +48,7 @@ None.
 - A meeting's id, security and record date can't be blank, and nor can a loan's security. An id can't repeat, even among meetings that have passed. Ids are compared exactly, so `M1` and `m1` are two meetings.
 - Every loan's borrower needs a notice period, even if the loan has no meeting or has been recalled.
 - A loan whose `recalled_on` is blank or absent hasn't been recalled, and a date after today is malformed. `plan_recalls` ignores that column.
+- A loan file's header is malformed if a heading isn't read as `recalled_on`, but has just those letters once case and everything but A to Z are ignored. That holds even if the right column is there too, and the message gives the right spelling. `plan_recalls` ignores such a heading.
 - A recalled loan is overdue at each of its meetings if that recall should have settled before today. Until then, and on the day that it's due back, it's on its way or too late at each. Any other loan gets the answer that `plan_recalls` gives for that record date.
 - A loan with no coming meeting is never called overdue.
 - A meeting's line ends with its overdue shares, unless they're 0. The urgent list's title is "Due today or too late", though it has the overdue loans too.

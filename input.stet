@@ -180,6 +180,8 @@ fn parse_book_loans(text: Str, today: Date, spellings: Spellings) -> List<BookLo
   while rows.next() {
     invariant loans.size <= records.size and rows.remaining() == records[loans.size..]
     invariant rows.is_csv() == contents.is_csv(csv.without_bom(text, true))
+    invariant rows.headings() == header
+    invariant every i in 0..loans.size { records[i].size == header.size }
 
     // Each record that has been passed gave the loan at its position.
     invariant every i, entry in loans { contents.is_book_loan(header, records[i], entry, today) }

@@ -97,10 +97,13 @@ pub fn Sheet.column(self, name: Str) -> Column fails BadLine {
   Column { name, index }
 }
 
-// Finds a column that a file may leave out.
+// Finds a column that a file may leave out. A heading that has just its letters is refused, or a
+// misspelled column would pass for one that's left out.
 pub fn Sheet.optional_column(self, name: Str) -> Column? fails BadLine {
   spec is_absent = contents.lacks_column(@headings(), name)
-  claim succeeds == (is_absent or contents.has_column(@headings(), name))
+  claim succeeds
+    == ((is_absent or contents.has_column(@headings(), name))
+      and not contents.misspells_column(@headings(), name))
   claim if succeeds {
     if result is some(column) {
       column.name == name and column.is_in(@headings())
@@ -109,8 +112,23 @@ pub fn Sheet.optional_column(self, name: Str) -> Column? fails BadLine {
     }
   }
 
+  if @header.first_where(heading => misspells(heading, name)) is some(heading) {
+    reason = "the heading \"{heading}\" has to be spelled {name}"
+    fail BadLine { line: @header_line, reason }
+  }
+
   if not @header.any(heading => heading.trim().equals_no_case_ascii(name)) { return none }
   @column(name)
+}
+
+fn misspells(heading: Str, name: Str) -> Bool {
+  letters(heading) == letters(name) and not heading.trim().equals_no_case_ascii(name)
+}
+
+fn letters(text: Str) -> List<u8> {
+  claim result == contents.letters(text)
+
+  text.bytes.filter(byte => byte.is_letter()).lower_ascii()
 }
 
 // Moves to the next row that isn't blank, or returns false if there's none.
