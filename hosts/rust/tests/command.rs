@@ -1,6 +1,7 @@
 //! Runs the portfolio program on the sample files.
 
 use std::ffi::OsStr;
+use std::fs::File;
 use std::os::fd::OwnedFd;
 use std::os::unix::ffi::OsStrExt;
 use std::os::unix::net::UnixStream;
@@ -230,6 +231,25 @@ fn a_report_that_cannot_be_written_is_an_error() {
         let output = command(&args).stdout(closed_stream()).output();
         let message = "can't write the report: Broken pipe (os error 32)";
         assert_fails(output.unwrap(), message);
+    }
+}
+
+#[test]
+fn an_old_report_that_is_open_for_reading_does_not_pass_for_a_new_one() {
+    let path = concat!(env!("CARGO_TARGET_TMPDIR"), "/report.txt");
+    for votes in ["2027-01-20", "--meetings meetings.csv"] {
+        let args = format!("2027-01-13 {votes} holidays.csv --notice Elm=3 loans-west.csv");
+        std::fs::write(path, "old").unwrap();
+        let output = command(&args).stdout(File::open(path).unwrap()).output();
+        let message = "can't write the report: Bad file descriptor (os error 9)";
+        assert_fails(output.unwrap(), message);
+        assert_eq!(std::fs::read(path).unwrap(), b"old");
+
+        for target in [path, "/dev/null"] {
+            let file = File::create(target).unwrap();
+            assert!(command(&args).stdout(file).status().unwrap().success());
+        }
+        assert_eq!(std::fs::read(path).unwrap(), portfolio(&args).stdout);
     }
 }
 
