@@ -40,7 +40,7 @@ None.
 - A file with only its header has no loans, meetings or dates. An empty file, or a header that lacks a column, is an error.
 - Holidays may be in any order, repeat, or fall on a weekend. One on a weekend isn't moved to a weekday.
 - `plan_recalls` reports only the first problem: a bad row in the calendar, then days that it doesn't cover, then each loan file's problem in order, then a missing notice period.
-- On any problem, even a report that can't be written, the portfolio program prints a message and exits with 1. Its arguments have to be UTF-8.
+- On any problem, even a report that can't be written, the portfolio program prints a message and exits with 1. Its arguments have to be UTF-8. A standard output that's closed, as by `>&-`, counts as /dev/null, since Rust opens that in its place before the program starts.
 
 ### Planning the whole book
 - A meeting is coming if its record date is today or later. A loan belongs to every coming meeting whose security matches its own exactly, including case. A meeting that has passed takes no loans.

@@ -4,7 +4,9 @@ use std::collections::BTreeMap;
 use std::error::Error;
 use std::ffi::OsString;
 use std::fmt::Display;
+use std::fs::File;
 use std::io::{self, BufWriter, Write};
+use std::os::fd::AsFd;
 use std::process::ExitCode;
 
 use stet_recall::{parse_date, plan_book, plan_recalls, stet, BookReport, Report, TimeDate};
@@ -101,6 +103,12 @@ fn read_options(args: &[String]) -> Result<Options, Box<dyn Error>> {
     })
 }
 
+/// Standard output as a plain file. If it isn't open for writing, `io::stdout` hides the error.
+fn open_output() -> io::Result<BufWriter<File>> {
+    let output = io::stdout().as_fd().try_clone_to_owned()?;
+    Ok(BufWriter::new(File::from(output)))
+}
+
 fn write_list(out: &mut impl Write, title: &str, items: &[impl Display]) -> io::Result<()> {
     writeln!(out, "{title} ({}):", items.len())?;
     for item in items {
@@ -110,14 +118,14 @@ fn write_list(out: &mut impl Write, title: &str, items: &[impl Display]) -> io::
 }
 
 fn print_report(report: &Report) -> io::Result<()> {
-    let mut out = BufWriter::new(io::stdout().lock());
+    let mut out = open_output()?;
     write_list(&mut out, "All loans", &report.recalls)?;
     write_list(&mut out, "Due today or too late", &report.urgent)?;
     out.flush()
 }
 
 fn print_book_report(report: &BookReport) -> io::Result<()> {
-    let mut out = BufWriter::new(io::stdout().lock());
+    let mut out = open_output()?;
     writeln!(out, "Coming meetings ({}):", report.meetings.len())?;
     for plan in &report.meetings {
         writeln!(out, "  {plan}")?;
