@@ -163,8 +163,9 @@ pub fn Timetable.send_day(self, deadline: Date, margin: u64, today: Date) -> Sen
   left = @countdown[start..end]
   day = left[Int(min(margin, u64(left.size - 1)))]
 
-  // Those days are a countdown too, in which a margin is counted as a lead would be.
   spec (from, to) = (time.epoch_day(today), time.epoch_day(deadline))
+
+  // Those days are a countdown too, in which a margin is counted as a lead would be.
   prove is_countdown(left, @calendar, from, to)
   proof counts_down(left, @calendar, from, to, day, margin)
   proof counts_down(left, @calendar, from, to, day + 1, margin)

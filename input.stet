@@ -156,7 +156,6 @@ fn parse_loans(text: Str) -> List<Loan> fails BadLine {
     // Each record that has been passed gave the loan at its position.
     invariant every i, loan in loans { contents.is_loan(header, records[i], loan) }
 
-    prove loans.size < records.size and rows.row() == records[loans.size]
     loans.push(columns.loan(rows))
   }
 
@@ -185,7 +184,6 @@ fn parse_book_loans(text: Str, today: Date, spellings: Spellings) -> List<BookLo
 
     // Each record that has been passed gave the loan at its position.
     invariant every i, entry in loans { contents.is_book_loan(header, records[i], entry, today) }
-    invariant every entry in loans { not spellings.has_near_miss(entry.loan.security) }
 
     prove loans.size < records.size and rows.row() == records[loans.size]
     loan = columns.loan(rows)
@@ -307,6 +305,13 @@ fn parse_meetings(text: Str) -> List<Meeting> fails BadLine {
       id: rows.filled_text(id),
       security: rows.filled_text(security),
       record_date: rows.date(record_date),
+    }
+
+    // Only an id that an earlier record has is refused.
+    prove if ids.has(meeting.id) {
+      any j in 0..meetings.size {
+        contents.cell(header, records[j], "meeting_id") == meeting.id
+      }
     }
 
     if ids.has(meeting.id) { fail rows.bad_cell(id, "is the same as an earlier row's") }

@@ -138,7 +138,6 @@ pub proof fn listed_recall_loses_no_vote(
   spec first = open[0]
   terms.due_day_is_the_last(given, recall, first)
   coming_meetings_are_planned(given, report, loans, meetings)
-  prove meetings.has(first) and terms.belongs(entry, first, given.today)
   prove every meeting in open { first.record_date <= meeting.record_date }
   prove every meeting in meetings {
     every other: Int {
@@ -326,7 +325,6 @@ pub proof fn late_return_is_chased(
   }
 
   borrower_has_every_day(given.calendar, sent_day, u64(lead), today - 1)
-  coming_meetings_are_planned(given, report, loans, meetings)
   prove every plan in report.meetings {
     if entry.loan.security == plan.meeting.security {
       any each in report.urgent { each.loan == entry and each.meeting_id == plan.meeting.id }

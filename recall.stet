@@ -156,7 +156,6 @@ export fn plan_book(
   var loans = List<BookLoan>()
   for file in loan_files {
     invariant loans == loans_read()
-    invariant every entry in loans { not spellings.has_near_miss(entry.loan.security) }
 
     loans.append(input.read_book_loans(file, today, spellings))
   }

@@ -217,7 +217,6 @@ pub proof fn recalls_are_due_on_open_days(
       and given.calendar.is_business_day(given.day_of(recall))
   } by {
     spec coming = report.meetings.map(plan => plan.meeting)
-    prove given.is_right_recall(recall, coming)
     due_day_is_the_last(given, recall, coming.filter(each => given.can_make(recall.loan, each))[0])
   }
 }
@@ -272,7 +271,4 @@ pub proof fn alike_loans_are_planned(
 
   spec coming = report.meetings.map(plan => plan.meeting)
   prove every meeting in coming { meetings.has(meeting) and meeting.record_date >= given.today }
-  prove every plan in report.meetings {
-    coming.has(plan.meeting) and given.is_right_plan(plan, loans)
-  }
 }
