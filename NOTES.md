@@ -44,7 +44,7 @@ None.
 
 ### Planning the whole book
 - A meeting is coming if its record date is today or later. A loan belongs to every coming meeting whose security matches its own exactly, including case. A meeting that has passed takes no loans.
-- A loan's row is malformed if its security differs from a coming meeting's only in the case of A to Z or in blanks, even if it matches another meeting exactly. The message gives both spellings, and names the first such meeting in the file. Passed meetings don't count, and two meetings may be spelled alike if no loan is.
+- A loan's row is malformed if its security differs from a coming meeting's only in the case of A to Z or in blanks, even if it matches another meeting exactly. The message gives both spellings, and names one such meeting. Passed meetings don't count, and two meetings may be spelled alike if no loan is.
 - A meeting's id, security and record date can't be blank, and nor can a loan's security. An id can't repeat, even among meetings that have passed. Ids are compared exactly, so `M1` and `m1` are two meetings.
 - Every loan's borrower needs a notice period, even if the loan has no meeting or has been recalled.
 - A loan whose `recalled_on` is blank or absent hasn't been recalled, and a date after today is malformed. `plan_recalls` ignores that column.

@@ -80,18 +80,27 @@ It prints this, with three of the meetings left out here:
     Passed meetings (1):
       M0, CORE with record date 2027-01-12
 
-A meeting is coming if its record date is today or later. A loan belongs to every coming meeting whose security matches its own exactly, including case. So look for typos in the last two lists, and **at any coming meeting that has no loans.**
+A meeting is coming if its record date is today or later. A loan belongs to every coming meeting whose security matches its own exactly.
+
+If a loan's security differs from a coming meeting's only in the case of A to Z or in blanks, as `ACME` does from `Acme` or `AC ME`, its row is `Malformed`, even if it matches another meeting exactly. So **two real securities need names that differ by more than that.** Other typos, such as F's `AMCE`, aren't noticed. Look for those in the last two lists, and **at any coming meeting that has no loans.**
+
+A recalled loan that's still in your files is overdue if that recall should have settled before today, so chase its borrower. On the day that it's due back, it's still on its way. An overdue loan is urgent at each of its meetings, and its shares go in a fourth total, which is printed unless it's 0:
+
+      M1, ACME with record date 2027-01-20: 0 on their way, 0 still to recall, 0 too late, 5 overdue
+        A, 5 ACME with Ash, recalled on 2027-01-04: overdue for M1
+
+A loan with no coming meeting is only listed as having none, however long ago it was recalled.
 
 From Rust, await `plan_book(&loan_files, holiday_file, meetings_file, &notice_days, &today, None)`, where the last argument is the margin, below. Its report has:
 
 | Field | What it holds |
 |-|-|
-| `meetings` | The coming meetings by record date, with ties in the file's order. Each has its `loans` in the files' order, and the shares that are `on_their_way`, `still_to_recall` and `too_late` |
-| `urgent` | Each loan that's due today or too late, at each meeting where it is, in that same order |
+| `meetings` | The coming meetings by record date, with ties in the file's order. Each has its `loans` in the files' order, and the shares that are `on_their_way`, `still_to_recall`, `too_late` and `overdue` |
+| `urgent` | Each loan that's due today, too late or overdue, at each meeting where it is, in that same order |
 | `to_send` | Each loan that has a recall day, once, with its earliest deadline and the first meeting that gives it. They're in order of deadline, and then in the files' order |
 | `no_meeting`, `passed` | The loans with no coming meeting, and the meetings that have passed, in their files' order |
 
-- The items of `loans`, `urgent` and `to_send` have a `loan`, a `meeting_id` and an `answer`. A recalled loan is `OnItsWay` or `TooLate`. Any other is `TooLate`, `DueToday` or `DueOn(date)`, as `plan_recalls` would say.
+- The items of `loans`, `urgent` and `to_send` have a `loan`, a `meeting_id` and an `answer`. A recalled loan is `OnItsWay`, `TooLate` or `Overdue`. Any other is `TooLate`, `DueToday` or `DueOn(date)`, as `plan_recalls` would say.
 - A total is an exact `i128`, so its limit is 2^127 - 1. A loan has at most 2^56 shares, and no book that fits in memory can reach that limit. So there's no error for it.
 - The call fails in the same four ways as `plan_recalls`. You get only the first problem: the calendar file's, the meetings file's, each loan file's in order, coverage, and then a missing notice period. Every borrower needs one, even for a loan with no meeting.
 - A million loans and 5,000 meetings for different securities take about 7 seconds, printing included, and up to about 2 GB, with or without a margin. Both grow with the pairs of loan and meeting, so a loan that has two meetings counts twice.
@@ -125,6 +134,10 @@ All are UTF-8 CSV with a header. Columns are found by name, and any others are i
 | Loans, for `plan_book` | The same, but `security` can't be blank. There may also be `recalled_on`, the date on which a recall was sent. It can't be after today, and blank means not recalled. `plan_recalls` ignores it |
 | Meetings | `meeting_id`, `security` and `record_date`, as YYYY-MM-DD. None can be blank, and an id can't repeat |
 | Holidays | `date`, as YYYY-MM-DD. It has to list every holiday on the days that it has to cover |
+
+`plan_book` refuses a heading that has just the letters of `recalled_on` but isn't read as it, such as `Recalled On` or `recalled-on`. **Other names, such as `recall_date`, are still ignored,** so the loans in that file count as not recalled.
+
+No heading can hold U+2028, U+2029 or a control character other than a tab. A file whose lines end in one, such as U+0085 or a form feed, would otherwise be read as a header with no rows.
 
 A row is one line. A line break (LF or CR) inside any cell makes the file `Malformed`, at the line where that row starts, since two stray quotes such as ditto marks would otherwise join rows and lose a loan, a meeting or a holiday. That goes for the header, ignored columns and blank rows, so **a real note of several lines is refused too.** Quoted commas, doubled quotes and CRLF line ends are fine.
 
@@ -163,9 +176,10 @@ These hold for any files, dates and periods. A recall "settles" once its notice 
 
 - Each coming meeting is listed once, by record date and with ties in the file's order. The others are listed as passed.
 - Every loan is under each of its meetings exactly once, in the files' order, or else listed as having none.
-- A recalled loan is on its way exactly when that recall settles by the record date. Otherwise it's too late.
-- Each total is the sum of the shares that have its answer, and a meeting's three add up to its loans' shares. None overflows.
-- The urgent list has a loan once for each meeting where it's due today or too late, in the meetings' order, and has nothing else.
+- No loan is left out of a coming meeting whose security differs from its own only in the case of A to Z or in blanks.
+- A recalled loan is overdue at each of its meetings exactly when that recall should have settled before today. Otherwise it's on its way if the recall settles by the record date, and too late if it doesn't. No other loan is overdue or on its way.
+- Each total is the sum of the shares that have its answer, and a meeting's four add up to its loans' shares. None overflows.
+- The urgent list has a loan once for each meeting where it's due today, too late or overdue, in the meetings' order, and has nothing else.
 - A loan is among the recalls to send, once, exactly when it hasn't been recalled and can still make a meeting. They're in order of deadline, and each names the first meeting that its loan can make.
 - A recall that's sent on its listed deadline settles for every meeting that the loan could still make. A day later, it would miss the meeting that's named.
 
@@ -181,11 +195,13 @@ These hold for any files, dates and periods. A recall "settles" once its notice 
 You get an error, and no report, if:
 
 - A file can't be read, isn't valid CSV, has a line break in a cell, or has a row of the wrong width.
+- A heading has U+2028, U+2029 or a control character other than a tab.
 - A column that's needed is missing, or one that's read is there twice.
 - A date that's read from a file doesn't begin with a real YYYY-MM-DD date.
 - A loan's id or borrower is blank, or its borrower has no notice period.
 - The calendar doesn't cover every day from today to a record date.
 - In `plan_book`, a meeting's id is blank or repeats, a security is blank, or a recall is dated after today. Or a loan that has a coming meeting was recalled on a day that the calendar doesn't cover.
+- In `plan_book`, a loan's security differs from a coming meeting's, but only in the case of A to Z or in blanks. Or a loan file's heading has just the letters of `recalled_on`, but isn't read as it.
 
 With none of those faults you do get a report, so long as counts are in plain digits (up to 2^56) and dates are just YYYY-MM-DD.
 
