@@ -19,7 +19,7 @@ pub spec fn Spellings.has_near_miss(self, security: [u8]) -> Bool {
   }
 }
 
-// They find a near miss exactly where one of these meetings, if it's coming, has one.
+// A security has a near miss here exactly when it has one among the coming `meetings`.
 pub spec fn Spellings.are_of(self, meetings: [Meeting], today: Date) -> Bool {
   every security: Text {
     @has_near_miss(security) == any meeting in meetings {
@@ -40,7 +40,7 @@ pub fn Spellings.new(meetings: [Meeting], today: Date) -> Spellings {
       }
     }
 
-    // Each coming meeting that has been passed has its spelling kept, or else two others.
+    // Each coming meeting so far has its spelling kept, or else two others.
     invariant every each in meetings[..at] {
       if each.record_date >= today {
         any key, group in groups {

@@ -42,10 +42,11 @@ pub spec fn are_alike(a: [u8], b: [u8]) -> Bool { folded(a) == folded(b) }
 
 pub spec fn is_near_miss(a: [u8], b: [u8]) -> Bool { are_alike(a, b) and a != b }
 
+// Its characters without the blanks, and with A to Z in lower case.
 pub spec fn folded(security: [u8]) -> List<Int> {
   utf8_chars(security)
     .filter(n => not is_blank_char(n))
-    .map(n => if 65 <= n <= 90 { n + 32 } else { n })
+    .map(n => if 'A' <= n <= 'Z' { n + 32 } else { n })
 }
 
 // Each loan is under every meeting of the report whose security is like its own.
