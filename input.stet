@@ -289,6 +289,7 @@ fn parse_meetings(text: Str) -> List<Meeting> fails BadLine {
     invariant rows.headings() == header
     invariant meetings.size <= records.size and rows.remaining() == records[meetings.size..]
     invariant rows.is_csv() == contents.is_csv(csv.without_bom(text, true))
+    invariant every i in 0..meetings.size { records[i].size == header.size }
 
     // Each record that has been passed gave the meeting at its position, with an id of its own.
     invariant every i, meeting in meetings { contents.is_meeting(header, records[i], meeting) }
