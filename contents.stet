@@ -117,7 +117,7 @@ pub spec fn is_good_meetings_file(text: [u8]) -> Bool {
   }
 }
 
-pub spec fn is_good_meeting(header: [List<u8>], record: [List<u8>]) -> Bool {
+spec fn is_good_meeting(header: [List<u8>], record: [List<u8>]) -> Bool {
   not is_blank(cell(header, record, "meeting_id"))
     and not is_blank(cell(header, record, "security"))
     and time.parsed_date(cell(header, record, "record_date")) is not none

@@ -302,7 +302,6 @@ fn parse_meetings(text: Str) -> List<Meeting> fails BadLine {
     }
 
     prove meetings.size < records.size and rows.row() == records[meetings.size]
-    prove if contents.is_good_meetings_file(text) { contents.is_good_meeting(header, rows.row()) }
     meeting = Meeting {
       id: rows.filled_text(id),
       security: rows.filled_text(security),
@@ -313,8 +312,6 @@ fn parse_meetings(text: Str) -> List<Meeting> fails BadLine {
     prove if ids.has(meeting.id) { not contents.is_good_meetings_file(text) } by {
       spec j = meetings.find_where(each => each.id == meeting.id) else 0
       prove j < meetings.size and contents.is_meeting(header, records[j], meetings[j])
-      prove contents.cell(header, records[j], "meeting_id")
-        == contents.cell(header, records[meetings.size], "meeting_id")
     }
 
     if ids.has(meeting.id) { fail rows.bad_cell(id, "is the same as an earlier row's") }
