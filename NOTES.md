@@ -4,21 +4,18 @@
 None.
 
 ## Rules that must always hold
-1. If I recall on the day that I'm given, my shares are back by the record date.
-2. If I waited one day past my deadline, they wouldn't be.
-3. A weekend or a holiday never counts as a business day, and is never my deadline or my send day.
-4. I'm never given a date in the past. A loan is too late exactly when no recall from today on would settle in time, unless `plan_book` finds it on its way or overdue.
-5. Every loan in every file gets an answer, and the urgent list has exactly those that are due today, too late or overdue. In `plan_book`, every loan is under each of its meetings exactly once, or listed as having none.
-6. Nothing is guessed or skipped. If a file or a row can't be read, or a borrower has no notice period, I get an error that says where, and no report.
-7. I'm never told to recall, today or later, unless the calendar covers every day from today to the record date. Nor am I told that a recall is on its way or overdue, unless it covers every day from when that was sent.
-8. In any file that's accepted, each line below the header that isn't blank is exactly one loan, one meeting or one calendar date.
-9. If I send each listed recall on its deadline, the shares are back for every meeting that they could still make. A day later, they'd miss one.
-10. "On its way" means that the recall I sent settles by that record date. A recalled loan is never listed to send again.
-11. A meeting's four totals add up to its loans' shares.
-12. If I send a recall on its send day, the shares are back for every meeting that its deadline would make.
-13. A margin never changes a deadline, an answer or a total.
-14. An overdue loan is never "on its way", and is urgent at each of its meetings.
-15. No report leaves a loan out of a coming meeting whose security differs from its own only in the case of A to Z or in blanks.
+1. If I send a recall on its deadline, or on its send day, my shares are back by the record date of every meeting that they could still make. If I waited one day past the deadline, they'd miss one.
+2. A weekend or a holiday never counts as a business day, and is never my deadline or my send day.
+3. Every loan in every file gets a true answer, which is never a date in the past. In `plan_book` it gets exactly one at each of its meetings, or is listed as having none.
+   - A loan that hasn't been recalled is too late exactly when no recall from today on would settle in time. `plan_recalls` takes every loan to be such a loan.
+   - A recalled loan is overdue at each of its meetings if its recall should have settled before today. Otherwise it's on its way if that recall settles by the record date, and too late if it doesn't. It's never listed to send again.
+   - The urgent list has exactly the answers that are due today, too late or overdue.
+4. Nothing is guessed or skipped. If a file or a row can't be read, or a borrower has no notice period, I get an error that says where, and no report.
+5. I'm never told to recall, today or later, unless the calendar covers every day from today to the record date. Nor am I told that a recall is on its way or overdue, unless it covers every day from when that was sent.
+6. In any file that's accepted, each line below the header that isn't blank is exactly one loan, one meeting or one calendar date.
+7. A meeting's four totals add up to its loans' shares.
+8. A margin never changes a deadline, an answer or a total.
+9. No report leaves a loan out of a coming meeting whose security differs from its own only in the case of A to Z or in blanks.
 
 ## Other rules
 - The weekend is Saturday and Sunday, and one calendar serves for both notice and settlement.
