@@ -1,4 +1,4 @@
-import ./helpers { date }
+import ./helpers { after, date }
 import ./model { counted_answer, counted_send_day }
 
 // Monday, January 18 is a holiday.
@@ -75,8 +75,6 @@ test "a send day that has passed waits for a business day" {
 
 type Offset = Int where 0 <= it <= 12
 type Period = Int where 0 <= it <= 5
-
-fn after(day: Date, days: Int) -> Date { day.plus_days(days) else panic("that's in 2026 or 2027") }
 
 test "an answer agrees with counting forward, however far the timetable reaches" (
   gaps: [Offset; 5],

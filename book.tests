@@ -1,27 +1,17 @@
 import system { FakeDisk }
 import ./calendar { DatesNotCovered }
-import ./helpers { date }
+import ./helpers {
+  after, change, date, error_of, loan_header, meeting_header, notice_periods, outer_saturdays,
+  recalled_header, sample_holidays, write, write_calendar,
+}
 import ./input { Malformed, Unreadable }
 import ./model { counted_book, is_covered }
 import ./recall
 
 with Fs, Disk, FileInfo, FileControl = FakeDisk.new()
 
-const meeting_header = "meeting_id,security,record_date"
-const loan_header = "loan_id,borrower,security,shares,settlement_days"
-const recalled_header = "{loan_header},recalled_on"
-const sample: List<Text> = ["date", "2027-01-01", "2027-01-18", "2027-02-15"]
-
-fn write(file: Str, rows: [Text]) { Fs.files[file] = rows.join("\n").into_bytes() }
-
-// Changes one file of those that are written.
-fn change(file: Str, from: Str, to: Str) {
-  expect Fs.files[file].contains(from)
-  Fs.files[file] = Fs.files[file].replace(from, to)
-}
-
 fn write_book(meetings: [Text], loans: [Text], header: Str = loan_header) {
-  write("holidays.csv", sample)
+  write_calendar(sample_holidays)
   write("meetings.csv", [meeting_header] + meetings)
   write("loans.csv", [header] + loans)
 }
@@ -54,8 +44,6 @@ fn write_sample_book() {
   write_first_case(["", "2027-01-13", "2027-01-13", "", "", ""])
 }
 
-fn notice_periods() -> Map<Text, Size> { Map<Text, Size>.of_pairs([("Ash", 1), ("Elm", 3)]) }
-
 fn report_on(today: Str, loan_files: [Text] = ["loans.csv"], margin: u64? = none) -> BookReport {
   recall.plan_book(
     loan_files,
@@ -67,10 +55,7 @@ fn report_on(today: Str, loan_files: [Text] = ["loans.csv"], margin: u64? = none
   )
 }
 
-fn error_on(today: Str) -> Text {
-  _ = report_on(today) catch e { return "{e}" }
-  "accepted"
-}
+fn error_on(today: Str) -> Text { error_of(() => report_on(today)) }
 
 // Each meeting's id, answers and first three totals.
 fn outline(report: BookReport) -> List<Text> {
@@ -298,10 +283,10 @@ test "the calendar has to cover a sent recall only if its loan has a meeting" {
   refusal = "holidays.csv covers 2027-01-01 to 2027-02-15, but has to cover"
   expect error_on("2027-01-04") == "{refusal} 2026-12-30 to 2027-01-04"
 
-  write("holidays.csv", sample + ["2026-12-26"])
+  write_calendar(sample_holidays + ["2026-12-26"])
   expect outline(report_on("2027-01-04")) == ["M: A on its way; 100 0 0"]
 
-  write("holidays.csv", sample)
+  write_calendar(sample_holidays)
   change("meetings.csv", "ACME", "BOLT")
   expect report_on("2027-01-04").no_meeting.map(entry => entry.loan.id) == ["A"]
 
@@ -349,7 +334,7 @@ test "a misspelled security comes before later rows and files, coverage and noti
   match each(0..4) {
     0 => {}
     1 => change("loans.csv", "Ash", "Oak")
-    2 => write("holidays.csv", sample[..3])
+    2 => write_calendar(sample_holidays[..2])
     else => Fs.files["loans.csv"].extend("\nG,Ash,ACME,many,1,")
   }
 
@@ -498,8 +483,6 @@ table Security | symbol: Str {
 
 data LoanRow { is_elm: Bool, security: Security, shares: Size, settlement: Period, sent: DaysAgo? }
 
-fn after(day: Date, days: Int) -> Date { day.plus_days(days) else panic("that's in 2026 or 2027") }
-
 fn write_meetings(rows: [(Security, Offset)], today: Date) -> List<Meeting> {
   // The ids run backward, so that sorting by them wouldn't pass for the file's order.
   meetings = List.filled_by(rows.size, n => {
@@ -532,10 +515,6 @@ fn write_loans(file: Str, rows: [LoanRow], today: Date) -> List<BookLoan> {
   loans
 }
 
-fn write_holidays(holidays: [Date]) {
-  write("holidays.csv", ["date"] + holidays.map(day => "{day}"))
-}
-
 test "the book's report agrees with trying every loan, meeting and day" (
   files: [List<LoanRow>; 2],
   meeting_rows: List<(Security, Offset)>,
@@ -547,9 +526,8 @@ test "the book's report agrees with trying every loan, meeting and day" (
   loans = write_loans("a.csv", files[0], today) + write_loans("b.csv", files[1], today)
   meetings = write_meetings(meeting_rows, today)
 
-  // The two Saturdays lie on either side of every offset, and change no answer.
   holidays = holiday_offsets.map(offset => after(today, offset))
-  write_holidays(holidays + [date("2026-12-12"), date("2027-01-30")])
+  write_calendar(holidays + outer_saturdays())
 
   margin = each(none, some(Int(days_early)))
   expect report_on("{today}", ["a.csv", "b.csv"], margin.map(days => u64(days)))
@@ -565,7 +543,7 @@ test "the book is refused exactly when a day that some answer rests on isn't cov
   loans = write_loans("loans.csv", loan_rows, today)
   meetings = write_meetings(meeting_rows, today)
   holidays = holiday_offsets.map(offset => after(today, offset))
-  write_holidays(holidays)
+  write_calendar(holidays)
 
   var needed = Set<Date>()
   for meeting in meetings.filter(meeting => meeting.record_date >= today) {

@@ -1,6 +1,6 @@
 import csv
 import system { FakeDisk }
-import ./helpers { date }
+import ./helpers { date, error_of, loan_header, meeting_header, recalled_header }
 
 with Fs, Disk, FileInfo, FileControl = FakeDisk.new()
 
@@ -9,10 +9,7 @@ fn holidays_in(contents: [u8]) -> List<Date> {
   read_holidays("holidays.csv")
 }
 
-fn holiday_error(contents: [u8]) -> Text {
-  _ = holidays_in(contents) catch e { return "{e}" }
-  "accepted"
-}
+fn holiday_error(contents: [u8]) -> Text { error_of(() => holidays_in(contents)) }
 
 test "a calendar is read by its date column" {
   expect holidays_in("name,date\nNew Year,2027-01-01\n\"King, Jr.\",2027-01-18\n")
@@ -53,17 +50,12 @@ test "a file that's missing or isn't text is unreadable" {
   expect holidays_in([0xff]) fails Unreadable { file: "holidays.csv", reason: "not_utf8" }
 }
 
-const loan_header = "loan_id,borrower,security,shares,settlement_days"
-
 fn loans_in(contents: [u8]) -> List<Loan> {
   Fs.files["loans.csv"] = contents
   read_loans("loans.csv")
 }
 
-fn loan_error(contents: [u8]) -> Text {
-  _ = loans_in(contents) catch e { return "{e}" }
-  "accepted"
-}
+fn loan_error(contents: [u8]) -> Text { error_of(() => loans_in(contents)) }
 
 test "a loan's columns are found by name, and others are ignored" {
   text = "Shares,fee,settlement_days,borrower,security,loan_id\n500,0.2,1,\"Ash, Inc.\",ACME, 007\n"
@@ -384,21 +376,16 @@ test "each line that isn't blank is one loan and one date, or the first broken o
 test "any bytes are read or refused, without a panic" (bytes: List<u8>) {
   _ = loan_error(concat([each("", "{loan_header}\n"), bytes]))
   _ = holiday_error(concat(["date\n", bytes]))
-  _ = book_error(concat(["{loan_header},recalled_on\n", bytes]))
+  _ = book_error(concat(["{recalled_header}\n", bytes]))
   _ = meeting_error(concat(["{meeting_header}\n", bytes]))
 }
-
-const meeting_header = "meeting_id,security,record_date"
 
 fn meetings_in(contents: [u8]) -> List<Meeting> {
   Fs.files["meetings.csv"] = contents
   read_meetings("meetings.csv")
 }
 
-fn meeting_error(contents: [u8]) -> Text {
-  _ = meetings_in(contents) catch e { return "{e}" }
-  "accepted"
-}
+fn meeting_error(contents: [u8]) -> Text { error_of(() => meetings_in(contents)) }
 
 test "meetings are read by the other files' rules" {
   text = "\u{feff}Record_Date,note,security,meeting_id\r\n"
@@ -440,10 +427,7 @@ fn book_in(contents: [u8]) -> List<BookLoan> {
   read_book_loans("loans.csv", today, Spellings([], today))
 }
 
-fn book_error(contents: [u8]) -> Text {
-  _ = book_in(contents) catch e { return "{e}" }
-  "accepted"
-}
+fn book_error(contents: [u8]) -> Text { error_of(() => book_in(contents)) }
 
 const ash_loan = Loan { id: "L1", borrower: "Ash", security: "ACME", shares: 5, settlement_days: 1 }
 
@@ -467,7 +451,7 @@ test "the book needs each loan's security and a recall date that has come, unlik
     ("L2,Ash,ACME,5,1,soon", "recalled_on: must be a date, such as 2026-01-02"),
   )
 
-  text = "{loan_header},recalled_on\nL1,Ash,ACME,5,1,\n{row}\n"
+  text = "{recalled_header}\nL1,Ash,ACME,5,1,\n{row}\n"
   expect book_error(text) == "loans.csv, line 3: {reason}"
   expect loan_error(text) == "accepted"
 }

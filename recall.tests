@@ -1,14 +1,15 @@
 import system { FakeDisk }
-import ./helpers { date }
+import ./helpers {
+  WinterDay, around_new_year, date, loan_header, notice_periods, outer_saturdays, sample_holidays,
+  write_calendar,
+}
 import ./model { counted_deadline, is_covered }
-
-const header = "loan_id,borrower,security,shares,settlement_days"
 
 fn fund_disk() -> FakeDisk {
   var disk = FakeDisk.new()
-  disk.files["holidays.csv"] = copy "date\n2027-01-01\n2027-01-18\n2027-02-15\n".bytes
-  disk.files["a.csv"] = copy "{header}\nA1,Ash,ACME,100,1\nA2,Elm,ACME,200,2\n".bytes
-  disk.files["b.csv"] = copy "{header}\nB1,Elm,ACME,300,1\n".bytes
+  disk.files["holidays.csv"] = "date\n{sample_holidays.join("\n")}\n".into_bytes()
+  disk.files["a.csv"] = copy "{loan_header}\nA1,Ash,ACME,100,1\nA2,Elm,ACME,200,2\n".bytes
+  disk.files["b.csv"] = copy "{loan_header}\nB1,Elm,ACME,300,1\n".bytes
   disk
 }
 
@@ -19,8 +20,7 @@ fn plan(
   holiday_file: Str = "holidays.csv",
   today: Str = "2027-01-13",
 ) -> Report {
-  notice_days = Map<Text, Size>.of_pairs([("Ash", 1), ("Elm", 3)])
-  plan_recalls(loan_files, holiday_file, date("2027-01-20"), notice_days, date(today))
+  plan_recalls(loan_files, holiday_file, date("2027-01-20"), notice_periods(), date(today))
 }
 
 fn lines(recalls: [schedule.Recall]) -> List<Text> {
@@ -38,12 +38,12 @@ test "the loans of every file are reported in order" {
 test "no files give an empty report" { expect plan([]) == Report { recalls: [], urgent: [] } }
 
 test "rows with the same id are each reported" {
-  Fs.files["c.csv"] = copy "{header}\nB1,Ash,ACME,5,1\n".bytes
+  Fs.files["c.csv"] = copy "{loan_header}\nB1,Ash,ACME,5,1\n".bytes
   expect lines(plan(["b.csv", "c.csv"]).recalls) == ["B1: recall today", "B1: recall by 2027-01-15"]
 }
 
 test "a loan is reported whatever its shares and security" {
-  Fs.files["c.csv"] = copy "{header}\nC1,Ash,ACME,0,1\nC2,Elm,ZINC,5,1\nC3,Elm,,0,2\n".bytes
+  Fs.files["c.csv"] = copy "{loan_header}\nC1,Ash,ACME,0,1\nC2,Elm,ZINC,5,1\nC3,Elm,,0,2\n".bytes
   report = plan(["c.csv"])
   expect lines(report.recalls) == ["C1: recall by 2027-01-15", "C2: recall today", "C3: too late"]
   expect lines(report.urgent) == ["C2: recall today", "C3: too late"]
@@ -57,7 +57,7 @@ test "each of a hundred files is read, even after one with no loans" {
   files = List.filled_by(100, n => "{n}.csv")
   for n, file in files {
     row = if n % 2 == 0 { "" } else { "L{n},Elm,ACME,5,1\n" }
-    Fs.files[file] = copy "{header}\n{row}".bytes
+    Fs.files[file] = copy "{loan_header}\n{row}".bytes
   }
 
   expect lines(plan(files).urgent) == List.filled_by(50, n => "L{2 * n + 1}: recall today")
@@ -72,12 +72,12 @@ test "one bad file fails the whole call" {
 }
 
 test "one unknown borrower fails the whole call" {
-  Fs.files["c.csv"] = copy "{header}\nC1,Oak,ACME,5,1\n".bytes
+  Fs.files["c.csv"] = copy "{loan_header}\nC1,Oak,ACME,5,1\n".bytes
   expect plan(["a.csv", "c.csv"]) fails NoNoticePeriod { borrower: "Oak", loan_id: "C1" }
 }
 
 test "the first problem is the calendar's, then a loan file's, then a notice period" {
-  Fs.files["oak.csv"] = copy "{header}\nC1,Oak,ACME,5,1\nC2,Yew,ACME,5,1\n".bytes
+  Fs.files["oak.csv"] = copy "{loan_header}\nC1,Oak,ACME,5,1\nC2,Yew,ACME,5,1\n".bytes
   files: List<Text> = ["oak.csv", "first.csv", "second.csv"]
   expect plan(files, "gone.csv") fails Unreadable { file: "gone.csv", .. }
   expect plan(files) fails Unreadable { file: "first.csv", .. }
@@ -114,19 +114,16 @@ test "every holiday of a long calendar counts" {
   if each(false, true) { closed.reverse() }
   write_calendar(closed)
 
-  Fs.files["c.csv"] = copy "{header}\nC0,Ash,ACME,5,0\nC1,Ash,ACME,5,1\nC2,Ash,ACME,5,2\n".bytes
+  Fs.files["c.csv"] =
+    copy "{loan_header}\nC0,Ash,ACME,5,0\nC1,Ash,ACME,5,1\nC2,Ash,ACME,5,2\n".bytes
   notice_days = Map<Text, Size>.of_pairs([("Ash", 0)])
   report = plan_recalls(["c.csv"], "holidays.csv", record_date, notice_days, open_days[0])
   expect lines(report.recalls) == ["C0: recall by 2027-01-14", "C1: recall today", "C2: too late"]
 }
 
-fn write_calendar(holidays: [Date]) {
-  Fs.files["holidays.csv"] = copy ("date\n" + holidays.map(day => "{day}").join("\n")).bytes
-}
-
 // The deadline of one loan that takes a day to settle, or else the error.
-fn answer(holidays: [Str], today: Str, record_date: Str, notice: Size = 1) -> Text {
-  write_calendar(holidays.map(holiday => date(holiday)))
+fn answer(holidays: [Text], today: Str, record_date: Str, notice: Size = 1) -> Text {
+  write_calendar(holidays)
   notice_days = Map<Text, Size>.of_pairs([("Elm", notice)])
   report = plan_recalls(
     ["b.csv"],
@@ -141,12 +138,10 @@ fn answer(holidays: [Str], today: Str, record_date: Str, notice: Size = 1) -> Te
   "{report.recalls[0].deadline}"
 }
 
-const sample: List<Str> = ["2027-01-01", "2027-01-18", "2027-02-15"]
-
 test "a calendar that has run out is refused, before any loan file is looked at" {
   match each(0..4) {
     0 => {}
-    1 => Fs.files["b.csv"] = copy header.bytes
+    1 => Fs.files["b.csv"] = copy loan_header.bytes
     2 => Fs.files["b.csv"] = copy "no loans here".bytes
     else => _ = Fs.files.swap_remove("b.csv")
   }
@@ -156,21 +151,26 @@ test "a calendar that has run out is refused, before any loan file is looked at"
 }
 
 test "a calendar covers its first and last dates, and no day beyond them" {
-  expect answer(sample, "2027-01-01", "2027-02-15") == "recall by 2027-02-10"
+  expect answer(sample_holidays, "2027-01-01", "2027-02-15") == "recall by 2027-02-10"
   (today, record_date) = each(("2026-12-31", "2027-02-15"), ("2027-01-01", "2027-02-16"))
-  expect answer(sample, today, record_date)
+  expect answer(sample_holidays, today, record_date)
     == "holidays.csv covers 2027-01-01 to 2027-02-15, but has to cover {today} to {record_date}"
 }
 
 test "a weekend on any row extends a calendar" {
-  expect answer(["2027-02-27"] + sample, "2027-01-07", "2027-02-16") == "recall by 2027-02-11"
+  expect answer(["2027-02-27"] + sample_holidays, "2027-01-07", "2027-02-16")
+    == "recall by 2027-02-11"
 }
 
 test "Memorial Day isn't given as a recall day" {
-  expect answer(sample, "2027-05-20", "2027-06-01", notice: 0)
+  expect answer(sample_holidays, "2027-05-20", "2027-06-01", notice: 0)
     == "holidays.csv covers 2027-01-01 to 2027-02-15, but has to cover 2027-05-20 to 2027-06-01"
-  expect answer(sample + ["2027-05-31", "2027-07-05"], "2027-05-20", "2027-06-01", notice: 0)
-    == "recall by 2027-05-28"
+  expect answer(
+    sample_holidays + ["2027-05-31", "2027-07-05"],
+    "2027-05-20",
+    "2027-06-01",
+    notice: 0,
+  ) == "recall by 2027-05-28"
 }
 
 test "a calendar with no dates only serves once the record date has passed" {
@@ -212,37 +212,32 @@ test "ditto marks don't make a holiday vanish" {
 }
 
 test "a note of several lines is refused at its row's first line" {
-  Fs.files["c.csv"] = copy "{header},note\nA,Ash,ACME,5,1,\n\nB,Ash,ACME,5,1,\"a\nb\nc\"\n".bytes
+  Fs.files["c.csv"] =
+    copy "{loan_header},note\nA,Ash,ACME,5,1,\n\nB,Ash,ACME,5,1,\"a\nb\nc\"\n".bytes
   expect plan(["c.csv"], today: "2027-01-07") fails Malformed { file: "c.csv", line: 4, .. }
 }
 
-type Offset = Int where 0 <= it <= 30
 type Period = Int where 0 <= it <= 5
 type Borrower = ash | elm
 type Security = acme | zinc
 data Row { id: u8, borrower: Borrower, security: Security, shares: Size, settlement: Period }
 
-fn around_new_year(offset: Offset) -> Date {
-  date("2026-12-20").plus_days(offset) else panic("that's in 2026 or 2027")
-}
-
 test "the report agrees with counting forward for each row of each file" (
   files: List<List<Row>>,
-  holiday_offsets: List<Offset>,
-  today_offset: Offset,
-  record_offset: Offset,
+  holiday_offsets: List<WinterDay>,
+  today_offset: WinterDay,
+  record_offset: WinterDay,
   notices: [Period; 2],
 ) {
   (today, record_date) = (around_new_year(today_offset), around_new_year(record_offset))
   holidays = holiday_offsets.map(offset => around_new_year(offset))
 
-  // These Saturdays lie on either side of every offset. The model isn't told of them, since they
-  // change no deadline.
-  write_calendar(holidays + [date("2026-12-19"), date("2027-01-23")])
+  // The model isn't told of the Saturdays, since they change no deadline.
+  write_calendar(holidays + outer_saturdays())
 
   var names = List<Text>(), expected = Report { recalls: [], urgent: [] }
   for n, rows in files {
-    var text = "{header}\n"
+    var text = "{loan_header}\n"
     for row in rows {
       loan = Loan {
         id: "L{row.id}",
@@ -270,9 +265,9 @@ test "the report agrees with counting forward for each row of each file" (
 }
 
 test "a calendar is refused exactly when a day lies outside its dates" (
-  holiday_offsets: List<Offset>,
-  today_offset: Offset,
-  record_offset: Offset,
+  holiday_offsets: List<WinterDay>,
+  today_offset: WinterDay,
+  record_offset: WinterDay,
 ) {
   (today, record_date) = (around_new_year(today_offset), around_new_year(record_offset))
   holidays = holiday_offsets.map(offset => around_new_year(offset))

@@ -1,4 +1,4 @@
-import ./helpers { date }
+import ./helpers { WinterDay, around_new_year, date }
 import ./model { counted_deadline }
 
 fn loan(id: Str, borrower: Str, settlement_days: Size) -> Loan {
@@ -65,17 +65,12 @@ test "a recall prints as one line, with only what's unsafe escaped" {
   expect "{recall}" == `L\u{9}1, 100 ACME with Frêne "\u{202e}": too late`
 }
 
-type Offset = Int where 0 <= it <= 40
 type Period = Int where 0 <= it <= 8
 
-fn around_new_year(offset: Offset) -> Date {
-  date("2026-12-15").plus_days(offset) else panic("that's in 2026 or 2027")
-}
-
 test "a deadline agrees with counting forward from every day" (
-  today_offset: Offset,
-  record_offset: Offset,
-  holiday_offsets: List<Offset>,
+  today_offset: WinterDay,
+  record_offset: WinterDay,
+  holiday_offsets: List<WinterDay>,
   notice: Period,
   settlement: Period,
 ) {
