@@ -1,7 +1,12 @@
 import system { FakeDisk }
+import ./book_helpers {
+  DaysAgo, LoanRow, Offset, Security, answers_on, error_on, lines_to_send, listed, one_date_answer,
+  outline, report_on, sample_meetings, write_book, write_loans, write_meetings, write_sample_book,
+  write_six_loans,
+}
 import ./calendar { DatesNotCovered }
 import ./helpers {
-  after, change, date, error_of, loan_header, meeting_header, notice_periods, outer_saturdays,
+  after, change, date, loan_header, meeting_header, notice_periods, outer_saturdays,
   recalled_header, sample_holidays, write, write_calendar,
 }
 import ./input { Malformed, Unreadable }
@@ -10,73 +15,14 @@ import ./recall
 
 with Fs, Disk, FileInfo, FileControl = FakeDisk.new()
 
-fn write_book(meetings: [Text], loans: [Text], header: Str = loan_header) {
-  write_calendar(sample_holidays)
-  write("meetings.csv", [meeting_header] + meetings)
-  write("loans.csv", [header] + loans)
-}
-
-const sample_meetings: List<Text> = [
-  "M3,ACME,2027-02-10",
-  "M2,BOLT,2027-02-01",
-  "M1,ACME,2027-01-20",
-  "M0,CORE,2027-01-12",
-  "M4,DUNE,2027-01-20",
-]
-
-fn write_first_case(recalled_on: [Str] = []) {
-  var loans: List<Text> = [
-    "A,Ash,ACME,12000,1",
-    "B,Elm,ACME,5000,2",
-    "C,Elm,ACME,800,1",
-    "D,Ash,BOLT,300,1",
-    "E,Ash,CORE,50,1",
-    "F,Ash,AMCE,70,1",
-  ]
-
-  for n, day in recalled_on { loans[n].add(",{day}") }
-  header = if recalled_on.is_empty() { loan_header } else { recalled_header }
-  write_book(sample_meetings, loans, header)
-}
-
-// As in sample/book.csv.
-fn write_sample_book() {
-  write_first_case(["", "2027-01-13", "2027-01-13", "", "", ""])
-}
-
-fn report_on(today: Str, loan_files: [Text] = ["loans.csv"], margin: u64? = none) -> BookReport {
-  recall.plan_book(
-    loan_files,
-    "holidays.csv",
-    "meetings.csv",
-    notice_periods(),
-    date(today),
-    margin,
-  )
-}
-
-fn error_on(today: Str) -> Text { error_of(() => report_on(today)) }
-
-// Each meeting's id, answers and first three totals.
-fn outline(report: BookReport) -> List<Text> {
-  report.meetings.map(plan => {
-    answers = plan.loans.map(each => "{each.loan.loan.id} {each.answer}").join(", ")
-    "{plan.meeting.id}: {answers}; {plan.on_their_way} {plan.still_to_recall} {plan.too_late}"
-  })
-}
-
-fn listed(standings: [Standing]) -> Text {
-  standings.map(each => "{each.loan.loan.id} {each.answer} for {each.meeting_id}").join(", ")
-}
-
 test "each loan is answered at each of its security's coming meetings" {
-  write_first_case()
+  write_six_loans()
   report = report_on("2027-01-13")
   expect outline(report) == [
-    "M1: A recall by 2027-01-15, B too late, C recall today; 0 12800 5000",
-    "M4: ; 0 0 0",
-    "M2: D recall by 2027-01-28; 0 300 0",
-    "M3: A recall by 2027-02-08, B recall by 2027-02-03, C recall by 2027-02-04; 0 17800 0",
+    "M1: A recall by 2027-01-15, B too late, C recall today; 0 12800 5000 0",
+    "M4: ; 0 0 0 0",
+    "M2: D recall by 2027-01-28; 0 300 0 0",
+    "M3: A recall by 2027-02-08, B recall by 2027-02-03, C recall by 2027-02-04; 0 17800 0 0",
   ]
 
   expect listed(report.urgent) == "B too late for M1, C recall today for M1"
@@ -91,10 +37,10 @@ test "a loan that was recalled in time isn't too late the next day" {
   write_sample_book()
   report = report_on("2027-01-14")
   expect outline(report) == [
-    "M1: A recall by 2027-01-15, B too late, C on its way; 800 12000 5000",
-    "M4: ; 0 0 0",
-    "M2: D recall by 2027-01-28; 0 300 0",
-    "M3: A recall by 2027-02-08, B on its way, C on its way; 5800 12000 0",
+    "M1: A recall by 2027-01-15, B too late, C on its way; 800 12000 5000 0",
+    "M4: ; 0 0 0 0",
+    "M2: D recall by 2027-01-28; 0 300 0 0",
+    "M3: A recall by 2027-02-08, B on its way, C on its way; 5800 12000 0 0",
   ]
 
   expect listed(report.urgent) == "B too late for M1"
@@ -102,7 +48,7 @@ test "a loan that was recalled in time isn't too late the next day" {
 }
 
 test "the call for one record date ignores recalled_on" {
-  write_first_case(["", "2027-01-13", each("2027-01-13", "soon"), "", "", ""])
+  write_six_loans(["", "2027-01-13", each("2027-01-13", "soon"), "", "", ""])
   (record_date, today) = (date("2027-01-20"), date("2027-01-14"))
   report = recall.plan_recalls(["loans.csv"], "holidays.csv", record_date, notice_periods(), today)
   expect "{report.recalls[2]}" == "C, 800 ACME with Elm: too late"
@@ -118,7 +64,7 @@ test "a recall counts from the first business day on or after it was sent" {
 
   write_book(["M,ACME,2027-01-20"], loans, recalled_header)
   report = report_on("2027-01-20")
-  expect outline(report) == ["M: A on its way, B too late, C on its way, D too late; 500 0 1000"]
+  expect outline(report) == ["M: A on its way, B too late, C on its way, D too late; 500 0 1000 0"]
   expect listed(report.urgent) == "B too late for M, D too late for M"
   expect report.to_send.is_empty()
 }
@@ -145,10 +91,6 @@ test "a loan that should be back already is overdue, and urgent at each of its m
 
   expect report.meetings.flat_map(plan => plan.loans) == report.urgent
   expect report.to_send.is_empty()
-}
-
-fn answers_on(today: Str) -> Text {
-  listed(report_on(today).meetings.flat_map(plan => plan.loans))
 }
 
 test "a loan is on its way on the day that it's due back, and overdue the day after" {
@@ -192,8 +134,10 @@ test "an overdue loan has its own total, its usual place among the urgent, and n
 test "a repeated row is two loans, at each of two meetings that give the same day" {
   write_book(["X,ACME,2027-01-18", "Y,ACME,2027-01-15"], ["A,Ash,ACME,100,1", "A,Ash,ACME,100,1"])
   report = report_on("2027-01-13")
-  expect outline(report)
-    == ["Y: A recall today, A recall today; 0 200 0", "X: A recall today, A recall today; 0 200 0"]
+  expect outline(report) == [
+    "Y: A recall today, A recall today; 0 200 0 0",
+    "X: A recall today, A recall today; 0 200 0 0",
+  ]
   expect report.urgent.map(each => each.meeting_id) == ["Y", "Y", "X", "X"]
   expect listed(report.to_send) == "A recall today for Y, A recall today for Y"
 }
@@ -209,10 +153,6 @@ test "recalls on one day are in the files' order, whatever their meetings' order
 fn write_margin_case() {
   loans: List<Text> = ["A,Ash,ACME,12000,1", "C,Elm,ACME,800,1", "D,Ash,BOLT,300,1"]
   write_book(["M1,ACME,2027-01-20", "M2,BOLT,2027-02-01"], loans)
-}
-
-fn lines_to_send(today: Str, margin: u64) -> List<Text> {
-  report_on(today, margin: margin).to_send.map(entry => "{entry}")
 }
 
 test "each recall to send has a send day, the margin before its deadline" {
@@ -284,7 +224,7 @@ test "the calendar has to cover a sent recall only if its loan has a meeting" {
   expect error_on("2027-01-04") == "{refusal} 2026-12-30 to 2027-01-04"
 
   write_calendar(sample_holidays + ["2026-12-26"])
-  expect outline(report_on("2027-01-04")) == ["M: A on its way; 100 0 0"]
+  expect outline(report_on("2027-01-04")) == ["M: A on its way; 100 0 0 0"]
 
   write_calendar(sample_holidays)
   change("meetings.csv", "ACME", "BOLT")
@@ -303,7 +243,7 @@ test "with no coming meeting, nothing needs covering" {
 }
 
 test "a bad meeting or loan is refused, with its file and line" {
-  write_first_case(["", "", "", "", "", ""])
+  write_six_loans(["", "", "", "", "", ""])
   (file, from, to, line) = each(
     ("meetings.csv", "M0", "M3", 5),
     ("meetings.csv", "BOLT", "", 3),
@@ -363,13 +303,7 @@ test "a loan whose security is near no coming meeting's has no meeting" {
 
 test "two meetings may be spelled alike if no loan is near them" {
   write_book(sample_meetings + ["M5,Dune,2027-01-27"], ["A,Ash,ACME,5,1"])
-  expect outline(report_on("2027-01-14"))[1..3] == ["M4: ; 0 0 0", "M5: ; 0 0 0"]
-}
-
-fn one_date_answer() -> Text {
-  (record_date, today) = (date("2027-01-20"), date("2027-01-14"))
-  report = recall.plan_recalls(["loans.csv"], "holidays.csv", record_date, notice_periods(), today)
-  "{report.recalls[0].deadline}"
+  expect outline(report_on("2027-01-14"))[1..3] == ["M4: ; 0 0 0 0", "M5: ; 0 0 0 0"]
 }
 
 test "the call for one record date takes any spelling of a security" {
@@ -421,7 +355,7 @@ test "recalled_on is read in any case, and a column with another name is ignored
 }
 
 test "each problem comes before those that were there already" {
-  write_first_case()
+  write_six_loans()
   change("loans.csv", "F,Ash", "F,Oak")
   expect report_on("2027-01-13") fails NoNoticePeriod { borrower: "Oak", loan_id: "F" }
   change("meetings.csv", "2027-02-10", "2027-02-16")
@@ -469,51 +403,8 @@ test "each part of the report is one line that's safe to print, whatever its tex
   expect not line.chars.any(char => char.is_unsafe_to_print())
 }
 
-// Days are drawn from either side of today, which is any day of one week.
+// Today is any day of one week.
 type Weekday = Int where 0 <= it <= 6
-type Offset = Int where -4 <= it <= 20
-type DaysAgo = Int where 0 <= it <= 9
-type Period = Int where 0 <= it <= 4
-
-table Security | symbol: Str {
-  acme         | "ACME"
-  swapped      | "AMCE"
-  bolt         | "BOLT"
-}
-
-data LoanRow { is_elm: Bool, security: Security, shares: Size, settlement: Period, sent: DaysAgo? }
-
-fn write_meetings(rows: [(Security, Offset)], today: Date) -> List<Meeting> {
-  // The ids run backward, so that sorting by them wouldn't pass for the file's order.
-  meetings = List.filled_by(rows.size, n => {
-    Meeting { id: "M{999 - n}", security: rows[n].0.symbol, record_date: after(today, rows[n].1) }
-  })
-
-  lines = meetings.map(meeting => "{meeting.id},{meeting.security},{meeting.record_date}")
-  write("meetings.csv", [meeting_header] + lines)
-  meetings
-}
-
-fn write_loans(file: Str, rows: [LoanRow], today: Date) -> List<BookLoan> {
-  var loans = List<BookLoan>(), lines: List<Text> = [recalled_header]
-  for row in rows {
-    loan = Loan {
-      id: "L{row.shares % 3}",
-      borrower: if row.is_elm { "Elm" } else { "Ash" },
-      security: row.security.symbol,
-      shares: row.shares,
-      settlement_days: row.settlement,
-    }
-
-    recalled_on = row.sent.map(days => after(today, -days))
-    sent = recalled_on.map(day => "{day}") else ""
-    lines.push("{loan.id},{loan.borrower},{loan.security},{loan.shares},{row.settlement},{sent}")
-    loans.push(BookLoan { loan, recalled_on })
-  }
-
-  write(file, lines)
-  loans
-}
 
 test "the book's report agrees with trying every loan, meeting and day" (
   files: [List<LoanRow>; 2],
