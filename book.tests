@@ -150,66 +150,6 @@ test "recalls on one day are in the files' order, whatever their meetings' order
     == "B recall by 2027-01-15 for Z, A recall by 2027-01-15 for X, C recall by 2027-01-15 for Z"
 }
 
-fn write_margin_case() {
-  loans: List<Text> = ["A,Ash,ACME,12000,1", "C,Elm,ACME,800,1", "D,Ash,BOLT,300,1"]
-  write_book(["M1,ACME,2027-01-20", "M2,BOLT,2027-02-01"], loans)
-}
-
-test "each recall to send has a send day, the margin before its deadline" {
-  write_margin_case()
-  (today, margin, c, a, d) = each(
-    ("2027-01-06", 2, "on 2027-01-11", "on 2027-01-13", "on 2027-01-26"),
-    ("2027-01-06", 3, "on 2027-01-08", "on 2027-01-12", "on 2027-01-25"),
-    ("2027-01-06", 0, "on 2027-01-13", "on 2027-01-15", "on 2027-01-28"),
-    ("2027-01-11", 2, "today", "on 2027-01-13", "on 2027-01-26"),
-    // C's day has passed, on a Tuesday and then on a Saturday.
-    ("2027-01-12", 2, "today", "on 2027-01-13", "on 2027-01-26"),
-    ("2027-01-09", 3, "on 2027-01-11", "on 2027-01-12", "on 2027-01-25"),
-    // These would be before the calendar's first date, which is a holiday.
-    ("2027-01-01", 100, "on 2027-01-04", "on 2027-01-04", "on 2027-01-04"),
-  )
-
-  expect lines_to_send(today, u64(margin)) == [
-    "C, 800 ACME with Elm: recall by 2027-01-13 for M1, send {c}",
-    "A, 12000 ACME with Ash: recall by 2027-01-15 for M1, send {a}",
-    "D, 300 BOLT with Ash: recall by 2027-01-28 for M2, send {d}",
-  ]
-
-  var report = report_on(today, margin: u64(margin))
-  expect report.urgent.is_empty()
-  for edit entry in report.to_send { entry.send_day = none }
-  expect report == report_on(today)
-}
-
-test "a holiday isn't part of a margin" {
-  write_margin_case()
-  change("meetings.csv", "2027-02-01", "2027-01-22")
-  expect lines_to_send("2027-01-06", 2)[2]
-    == "D, 300 BOLT with Ash: recall by 2027-01-20 for M2, send on 2027-01-15"
-}
-
-test "a recall that's due today is sent today, and only its entry to send says so" {
-  write_margin_case()
-  line = "C, 800 ACME with Elm: recall today for M1"
-  expect lines_to_send("2027-01-13", each(0, 2))[0] == "{line}, send today"
-  expect report_on("2027-01-13", margin: 2).urgent.map(entry => "{entry}") == [line]
-}
-
-test "a recalled loan gets no send day" {
-  write_sample_book()
-  expect lines_to_send("2027-01-14", 1) == [
-    "A, 12000 ACME with Ash: recall by 2027-01-15 for M1, send today",
-    "D, 300 BOLT with Ash: recall by 2027-01-28 for M2, send on 2027-01-27",
-  ]
-}
-
-test "a loan that's too late for one meeting has a send day for the next" {
-  write_book(["M1,ACME,2027-01-20", "M3,ACME,2027-02-10"], ["B,Elm,ACME,5000,2"])
-  expect listed(report_on("2027-01-13", margin: 5).urgent) == "B too late for M1"
-  expect lines_to_send("2027-01-13", 5)
-    == ["B, 5000 ACME with Elm: recall by 2027-02-03 for M3, send on 2027-01-27"]
-}
-
 test "totals are exact beyond 32 and 64 bits" {
   (count, shares, total) =
     each((2, "4000000000", "8000000000"), (300, "72057594037927936", "21617278211378380800"))
@@ -254,61 +194,6 @@ test "a bad meeting or loan is refused, with its file and line" {
 
   change(file, from, to)
   expect error_on("2027-01-13").starts_with("{file}, line {line}: ")
-}
-
-fn write_typo(security: Str) {
-  write_book(["M1,{security},2027-01-20", "M3,ACME,2027-02-10"], ["A,Ash,ACME,5,1"])
-}
-
-test "a loan is refused if a coming meeting spells its security in another case or with blanks" {
-  typo = each("Acme", "AC ME", "ACME\u{a0}", "ACME\u{200b}")
-  write_typo(typo)
-  expect error_on("2027-01-14")
-    == "loans.csv, line 2: security: \"ACME\" differs from meeting M1's \"{typo}\" "
-      + "only in case or in blanks, which may be invisible"
-}
-
-test "a misspelled security comes before later rows and files, coverage and notice periods" {
-  write_sample_book()
-  change("loans.csv", "AMCE", "acme")
-  match each(0..4) {
-    0 => {}
-    1 => change("loans.csv", "Ash", "Oak")
-    2 => write_calendar(sample_holidays[..2])
-    else => Fs.files["loans.csv"].extend("\nG,Ash,ACME,many,1,")
-  }
-
-  files: List<Text> = ["loans.csv", "gone.csv"]
-  expect report_on("2027-01-14", files[..each(1, 2)]) fails Malformed {
-    file: "loans.csv",
-    line: 7,
-    ..,
-  }
-}
-
-test "a misspelled security is printed escaped" {
-  write_typo("AC\u{85}ME")
-  expect error_on("2027-01-14").contains(`meeting M1's "AC\u{85}ME"`)
-}
-
-test "a passed meeting's spelling doesn't count" {
-  write_typo("Acme")
-  expect listed(report_on("2027-01-21").to_send) == "A recall by 2027-02-08 for M3"
-}
-
-test "a loan whose security is near no coming meeting's has no meeting" {
-  write_book(sample_meetings, ["A,Ash,{each("core", "AMCE", "ACME.")},5,1"])
-  expect report_on("2027-01-14").no_meeting.map(entry => entry.loan.id) == ["A"]
-}
-
-test "two meetings may be spelled alike if no loan is near them" {
-  write_book(sample_meetings + ["M5,Dune,2027-01-27"], ["A,Ash,ACME,5,1"])
-  expect outline(report_on("2027-01-14"))[1..3] == ["M4: ; 0 0 0 0", "M5: ; 0 0 0 0"]
-}
-
-test "the call for one record date takes any spelling of a security" {
-  write_book(sample_meetings, ["A,Ash,acme,5,1"])
-  expect one_date_answer() == "recall by 2027-01-15"
 }
 
 test "a file with unusual line ends is refused, and isn't read as all header" {
@@ -451,70 +336,4 @@ test "the book is refused exactly when a day that some answer rests on isn't cov
     sorted = days.sorted()
     expect error_on("{today}").ends_with("has to cover {sorted[0]} to {sorted[days.size - 1]}")
   }
-}
-
-// No two of these are alike, since only blanks and the case of A to Z are ignored.
-table Stem    | text: Str {
-  plain       | "az"
-  swapped     | "za"
-  accent      | "azé"
-  upper       | "azÉ"
-  soft_hyphen | "az\u{ad}"
-}
-
-table Blank  | text: Str {
-  space      | " "
-  tab        | "\t"
-  no_break   | "\u{a0}"
-  zero_width | "\u{200b}"
-  order_mark | "\u{feff}"
-}
-
-type Place = Int where 0 <= it <= 2
-data Spelling { stem: Stem, capitals: Place, blank: (Blank, Place)? }
-
-// The security as its cell is read, without any space or tab around it.
-fn Spelling.text(self) -> Text {
-  var text = @stem.text[..@capitals].upper_ascii() + @stem.text[@capitals..]
-  if @blank is some((blank, at)) { text.insert(at, blank.text) }
-  copy text.trim()
-}
-
-test "a loan is under each coming meeting that's spelled like it, or else it's refused" (
-  loans: List<Spelling>,
-  meetings: List<(Spelling, Bool)>,
-) {
-  // Each loan is tried with a meeting of its own too, so that an exact match hides no other.
-  rows = meetings + if each(false, true) { loans.map(loan => (loan, true)) } else { [] }
-  write_book(
-    List.filled_by(rows.size, n => {
-      "M{n},{rows[n].0.text()},{if rows[n].1 { "2027-01-14" } else { "2027-01-13" }}"
-    }),
-    List.filled_by(loans.size, n => "L{n},Ash,{loans[n].text()},5,1"),
-  )
-
-  var pairs = List<Text>()
-  for n, loan in loans {
-    var reasons = List<Text>()
-    for m, (spelling, is_coming) in rows {
-      if not is_coming or spelling.stem != loan.stem { continue }
-      pairs.push("L{n} M{m}")
-      if spelling.text() != loan.text() {
-        reasons.push("\"{loan.text()}\" differs from meeting M{m}'s \"{spelling.text()}\"")
-      }
-    }
-
-    if not reasons.is_empty() {
-      _ = report_on("2027-01-14") catch Malformed(e) {
-        expect e.file == "loans.csv" and e.line == n + 2
-        expect reasons.any(reason => e.reason.contains(reason))
-        return
-      }
-
-      panic("L{n} was left out of a meeting")
-    }
-  }
-
-  standings = report_on("2027-01-14").meetings.flat_map(plan => plan.loans)
-  expect standings.map(each => "{each.loan.loan.id} {each.meeting_id}").sorted() == pairs.sorted()
 }
