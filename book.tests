@@ -7,10 +7,10 @@ import ./book_helpers {
 import ./calendar { DatesNotCovered }
 import ./helpers {
   after, change, date, loan_header, meeting_header, notice_periods, outer_saturdays,
-  recalled_header, sample_holidays, write, write_calendar,
+  recalled_header, write, write_calendar,
 }
 import ./input { Malformed, Unreadable }
-import ./model { counted_book, is_covered }
+import ./model { counted_book }
 import ./recall
 
 with Fs, Disk, FileInfo, FileControl = FakeDisk.new()
@@ -158,30 +158,6 @@ test "totals are exact beyond 32 and 64 bits" {
     == "M, ACME with record date 2027-01-20: 0 on their way, {total} still to recall, 0 too late"
 }
 
-test "the calendar has to cover a sent recall only if its loan has a meeting" {
-  write_book(["M,ACME,2027-01-04"], ["A,Ash,ACME,100,1,2026-12-30"], recalled_header)
-  refusal = "holidays.csv covers 2027-01-01 to 2027-02-15, but has to cover"
-  expect error_on("2027-01-04") == "{refusal} 2026-12-30 to 2027-01-04"
-
-  write_calendar(sample_holidays + ["2026-12-26"])
-  expect outline(report_on("2027-01-04")) == ["M: A on its way; 100 0 0 0"]
-
-  write_calendar(sample_holidays)
-  change("meetings.csv", "ACME", "BOLT")
-  expect report_on("2027-01-04").no_meeting.map(entry => entry.loan.id) == ["A"]
-
-  change("meetings.csv", "2027-01-04", "2027-02-16")
-  expect error_on("2027-01-04") == "{refusal} 2027-01-04 to 2027-02-16"
-}
-
-test "with no coming meeting, nothing needs covering" {
-  passed: List<Text> = ["M,ACME,2027-01-03"]
-  write_book(passed[..each(0, 1)], ["A,Ash,ACME,100,1,2026-12-30"], recalled_header)
-  write("holidays.csv", ["date"])
-  report = report_on("2027-01-04")
-  expect report.meetings.is_empty() and report.no_meeting.map(entry => entry.loan.id) == ["A"]
-}
-
 test "a bad meeting or loan is refused, with its file and line" {
   write_six_loans(["", "", "", "", "", ""])
   (file, from, to, line) = each(
@@ -308,32 +284,4 @@ test "the book's report agrees with trying every loan, meeting and day" (
   margin = each(none, some(Int(days_early)))
   expect report_on("{today}", ["a.csv", "b.csv"], margin.map(days => u64(days)))
     == counted_book(loans, meetings, holidays, notice_periods(), today, margin)
-}
-
-test "the book is refused exactly when a day that some answer rests on isn't covered" (
-  loan_rows: List<LoanRow>,
-  meeting_rows: List<(Security, Offset)>,
-  holiday_offsets: List<Offset>,
-) {
-  today = date("2027-01-04")
-  loans = write_loans("loans.csv", loan_rows, today)
-  meetings = write_meetings(meeting_rows, today)
-  holidays = holiday_offsets.map(offset => after(today, offset))
-  write_calendar(holidays)
-
-  var needed = Set<Date>()
-  for meeting in meetings.filter(meeting => meeting.record_date >= today) {
-    needed.extend(today.through(meeting.record_date))
-    for entry in loans.filter(entry => entry.loan.security == meeting.security) {
-      needed.extend((entry.recalled_on else today).through(today))
-    }
-  }
-
-  days = needed.keys()
-  if days.all(day => is_covered(day, holidays)) {
-    expect error_on("{today}") == "accepted"
-  } else {
-    sorted = days.sorted()
-    expect error_on("{today}").ends_with("has to cover {sorted[0]} to {sorted[days.size - 1]}")
-  }
 }

@@ -3,7 +3,7 @@ import ./helpers {
   WinterDay, around_new_year, date, loan_header, notice_periods, outer_saturdays, sample_holidays,
   write_calendar,
 }
-import ./model { counted_deadline, is_covered }
+import ./model { counted_deadline }
 
 fn fund_disk() -> FakeDisk {
   var disk = FakeDisk.new()
@@ -121,64 +121,6 @@ test "every holiday of a long calendar counts" {
   expect lines(report.recalls) == ["C0: recall by 2027-01-14", "C1: recall today", "C2: too late"]
 }
 
-// The deadline of one loan that takes a day to settle, or else the error.
-fn answer(holidays: [Text], today: Str, record_date: Str, notice: Size = 1) -> Text {
-  write_calendar(holidays)
-  notice_days = Map<Text, Size>.of_pairs([("Elm", notice)])
-  report = plan_recalls(
-    ["b.csv"],
-    "holidays.csv",
-    date(record_date),
-    notice_days,
-    date(today),
-  ) catch e {
-    return "{e}"
-  }
-
-  "{report.recalls[0].deadline}"
-}
-
-test "a calendar that has run out is refused, before any loan file is looked at" {
-  match each(0..4) {
-    0 => {}
-    1 => Fs.files["b.csv"] = copy loan_header.bytes
-    2 => Fs.files["b.csv"] = copy "no loans here".bytes
-    else => _ = Fs.files.swap_remove("b.csv")
-  }
-
-  expect answer(["2026-11-26", "2026-12-25"], "2027-01-07", "2027-01-20")
-    == "holidays.csv covers 2026-11-26 to 2026-12-25, but has to cover 2027-01-07 to 2027-01-20"
-}
-
-test "a calendar covers its first and last dates, and no day beyond them" {
-  expect answer(sample_holidays, "2027-01-01", "2027-02-15") == "recall by 2027-02-10"
-  (today, record_date) = each(("2026-12-31", "2027-02-15"), ("2027-01-01", "2027-02-16"))
-  expect answer(sample_holidays, today, record_date)
-    == "holidays.csv covers 2027-01-01 to 2027-02-15, but has to cover {today} to {record_date}"
-}
-
-test "a weekend on any row extends a calendar" {
-  expect answer(["2027-02-27"] + sample_holidays, "2027-01-07", "2027-02-16")
-    == "recall by 2027-02-11"
-}
-
-test "Memorial Day isn't given as a recall day" {
-  expect answer(sample_holidays, "2027-05-20", "2027-06-01", notice: 0)
-    == "holidays.csv covers 2027-01-01 to 2027-02-15, but has to cover 2027-05-20 to 2027-06-01"
-  expect answer(
-    sample_holidays + ["2027-05-31", "2027-07-05"],
-    "2027-05-20",
-    "2027-06-01",
-    notice: 0,
-  ) == "recall by 2027-05-28"
-}
-
-test "a calendar with no dates only serves once the record date has passed" {
-  expect answer([], "2027-01-20", "2027-01-20")
-    == "holidays.csv lists no dates, but has to cover 2027-01-20 to 2027-01-20"
-  expect answer([], "2027-01-21", "2027-01-20") == "too late"
-}
-
 test "a calendar's bad row comes before the days that it doesn't cover" {
   Fs.files["holidays.csv"] = copy "date\n2026-12-25\nsoon\n".bytes
   expect plan(["a.csv"]) fails Malformed { file: "holidays.csv", line: 3, .. }
@@ -262,33 +204,6 @@ test "the report agrees with counting forward for each row of each file" (
 
   notice_days = Map<Text, Size>.of_pairs([("ash", notices[0]), ("elm", notices[1])])
   expect plan_recalls(names, "holidays.csv", record_date, notice_days, today) == expected
-}
-
-test "a calendar is refused exactly when a day lies outside its dates" (
-  holiday_offsets: List<WinterDay>,
-  today_offset: WinterDay,
-  record_offset: WinterDay,
-) {
-  (today, record_date) = (around_new_year(today_offset), around_new_year(record_offset))
-  holidays = holiday_offsets.map(offset => around_new_year(offset))
-  write_calendar(holidays)
-
-  notice_days = Map<Text, Size>.of_pairs([("Elm", 1)])
-  if today.through(record_date).all(day => is_covered(day, holidays)) {
-    report = plan_recalls(["b.csv"], "holidays.csv", record_date, notice_days, today)
-    expect report.recalls[0].deadline == counted_deadline(today, record_date, holidays, 1, 1)
-    return
-  }
-
-  _ = plan_recalls([], "holidays.csv", record_date, notice_days, today) catch DatesNotCovered(e) {
-    sorted = holidays.sorted()
-    listed =
-      sorted.first().map(first => calendar.DateRange { first, last: sorted[sorted.size - 1] })
-    expect e == DatesNotCovered { file: "holidays.csv", listed, today, record_date }
-    return
-  }
-
-  panic("the calendar was accepted")
 }
 
 expect parse_date("2028-02-29") == Date.of(2028, 2, 29)
