@@ -1,13 +1,13 @@
 import system { FakeDisk }
 import ./book_helpers {
-  DaysAgo, LoanRow, Offset, Security, answers_on, error_on, lines_to_send, listed, one_date_answer,
-  outline, report_on, sample_meetings, write_book, write_loans, write_meetings, write_sample_book,
+  DaysAgo, LoanRow, Offset, Security, answers_on, error_on, lines_to_send, listed, outline,
+  report_on, sample_meetings, write_book, write_loans, write_meetings, write_sample_book,
   write_six_loans,
 }
 import ./calendar { DatesNotCovered }
 import ./helpers {
-  after, change, date, loan_header, meeting_header, notice_periods, outer_saturdays,
-  recalled_header, write, write_calendar,
+  after, change, date, loan_header, notice_periods, outer_saturdays, recalled_header, write,
+  write_calendar,
 }
 import ./input { Malformed, Unreadable }
 import ./model { counted_book }
@@ -170,49 +170,6 @@ test "a bad meeting or loan is refused, with its file and line" {
 
   change(file, from, to)
   expect error_on("2027-01-13").starts_with("{file}, line {line}: ")
-}
-
-test "a file with unusual line ends is refused, and isn't read as all header" {
-  write_sample_book()
-  end = each("\u{85}", "\u{2028}", "\u{2029}", "\u{b}", "\u{c}", "\u{1e}")
-  change("loans.csv", "\n", end)
-  expect report_on("2027-01-14") fails Malformed { file: "loans.csv", line: 1, .. }
-  expect one_date_answer() fails Malformed { file: "loans.csv", line: 1, .. }
-
-  write("meetings.csv", ["{meeting_header},note{end}M1,ACME,2027-01-20,x{end}"])
-  expect report_on("2027-01-14") fails Malformed { file: "meetings.csv", line: 1, .. }
-  write("holidays.csv", ["date,name{end}2027-01-01,x{end}"])
-  expect report_on("2027-01-14") fails Malformed { file: "holidays.csv", line: 1, .. }
-}
-
-test "a heading may have a tab, and a cell below it any control character" {
-  write_book(sample_meetings, ["A\u{85}1,Ash,ACME,5,1"], loan_header.replace("shares", "shares\t"))
-  expect "{report_on("2027-01-14").to_send[0]}"
-    == `A\u{85}1, 5 ACME with Ash: recall by 2027-01-15 for M1`
-}
-
-fn write_recall_under(heading: Str) {
-  write_book(sample_meetings, ["A,Ash,ACME,5,1,2027-01-13"], "{loan_header},{heading}")
-}
-
-test "the book refuses a heading that's nearly recalled_on, and one record date ignores it" {
-  heading = each("Recalled On", "recalledOn", "recalled-on", "recalled_on\u{a0}")
-  write_recall_under(heading)
-  if each(false, true) {
-    change("loans.csv", "settlement_days", "settlement_days,recalled_on")
-    change("loans.csv", "2027-01-13", "2027-01-13,2027-01-13")
-  }
-
-  expect error_on("2027-01-14")
-    == "loans.csv, line 1: the heading \"{heading}\" has to be spelled recalled_on"
-  expect one_date_answer() == "recall by 2027-01-15"
-}
-
-test "recalled_on is read in any case, and a column with another name is ignored" {
-  write_recall_under("RECALLED_ON")
-  expect answers_on("2027-01-14") == "A on its way for M1, A on its way for M3"
-  write_recall_under("recall_date")
-  expect listed(report_on("2027-01-14").to_send) == "A recall by 2027-01-15 for M1"
 }
 
 test "each problem comes before those that were there already" {

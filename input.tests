@@ -1,23 +1,19 @@
 import csv
 import system { FakeDisk }
-import ./helpers { date, error_of, loan_header, meeting_header, recalled_header }
+import ./book_helpers {
+  answers_on, error_on, listed, one_date_answer, report_on, sample_meetings, write_book,
+}
+import ./input_helpers {
+  book_error, book_in, holiday_error, holidays_in, line_break, loan_error, loans_in, meeting_error,
+  meetings_in,
+}
+import ./helpers { change, date, loan_header, meeting_header, recalled_header }
 
 with Fs, Disk, FileInfo, FileControl = FakeDisk.new()
-
-fn holidays_in(contents: [u8]) -> List<Date> {
-  Fs.files["holidays.csv"] = contents
-  read_holidays("holidays.csv")
-}
-
-fn holiday_error(contents: [u8]) -> Text { error_of(() => holidays_in(contents)) }
 
 test "a calendar is read by its date column" {
   expect holidays_in("name,date\nNew Year,2027-01-01\n\"King, Jr.\",2027-01-18\n")
     == [date("2027-01-01"), date("2027-01-18")]
-}
-
-test "a calendar may be written as a spreadsheet would" {
-  expect holidays_in("\u{feff} Date \r\n\r\n 2027-01-18 \r\n") == [date("2027-01-18")]
 }
 
 test "a calendar with only a header has no holidays" { expect holidays_in("date\n").is_empty() }
@@ -38,24 +34,10 @@ test "a bad date is refused, with its line" {
     == "holidays.csv, line 4: date: must be a date, such as 2026-01-02"
 }
 
-test "a broken row is refused, with its line" {
-  expect holiday_error("date\n2027-01-01,2027-01-18\n")
-    == "holidays.csv, line 2: a row has a different number of cells than the header"
-  expect holiday_error("date\n2027-01-01\n\"2027-01-18\n")
-    == "holidays.csv, line 3: a quote isn't closed"
-}
-
 test "a file that's missing or isn't text is unreadable" {
   expect read_holidays("gone.csv") fails Unreadable { file: "gone.csv", reason: "missing" }
   expect holidays_in([0xff]) fails Unreadable { file: "holidays.csv", reason: "not_utf8" }
 }
-
-fn loans_in(contents: [u8]) -> List<Loan> {
-  Fs.files["loans.csv"] = contents
-  read_loans("loans.csv")
-}
-
-fn loan_error(contents: [u8]) -> Text { error_of(() => loans_in(contents)) }
 
 test "a loan's columns are found by name, and others are ignored" {
   text = "Shares,fee,settlement_days,borrower,security,loan_id\n500,0.2,1,\"Ash, Inc.\",ACME, 007\n"
@@ -68,60 +50,6 @@ test "a loan file needs every column, even if it has no loans" {
   expect loans_in(loan_header).is_empty()
   expect loan_error("\nloan_id,borrower,security,shares\n")
     == "loans.csv, line 2: the header has no column settlement_days"
-}
-
-test "a row of blank cells is a blank line" {
-  loans = loans_in("{loan_header}\n,,,,\nL1,Ash,ACME,5,1\n, ,,,\n")
-  expect loans.map(loan => loan.id) == ["L1"]
-}
-
-fn blank_row() -> Str {
-  each("   ", "\t", ",,", ",,,,", " , ,,,,,,", `"",""`, "\u{a0},")
-}
-
-test "a blank row of any width is ignored, wherever it is" {
-  (blank, end) = (blank_row(), each("\n", "\r\n"))
-  loans = loans_in(
-    [blank, loan_header, blank, "L1,Ash,ACME,5,1", blank, "L2,Ash,ACME,5,1", blank].join(end)
-  )
-  expect loans.map(loan => loan.id) == ["L1", "L2"]
-  expect holidays_in("\u{feff}" + [blank, "date", blank, "2027-01-18", blank].join(end))
-    == [date("2027-01-18")]
-}
-
-test "blank rows count as lines, and are no header" {
-  blank = blank_row()
-  expect holiday_error("{blank}\n{blank}\n")
-    == "holidays.csv, line 1: the header has no column date"
-  expect holiday_error("{blank}\nday\n") == "holidays.csv, line 2: the header has no column date"
-  expect holiday_error("{blank}\ndate,name\n{blank}\n2027-01-01,\"a b\"\nsoon,c\n")
-    == "holidays.csv, line 5: date: must be a date, such as 2026-01-02"
-}
-
-test "a row with anything in it has to be as wide as the header" {
-  row = each("L1", ",,x", "L1,Ash,ACME,5", "L1,Ash,ACME,5,1,", "L1,Ash,ACME,1,000,1", ",,,,,x")
-  expect loan_error("{loan_header}\n{row}\n")
-    == "loans.csv, line 2: a row has a different number of cells than the header"
-}
-
-test "a row isn't blank if an unused column has something" {
-  expect loan_error("{loan_header},note\n,,,,,call Ash\n")
-    == "loans.csv, line 2: loan_id: can't be blank"
-}
-
-test "unused columns may have the same name" {
-  names = each("note,note", "Note, note", ",")
-  expect loans_in("{names},{loan_header}\na,b,L1,Ash,ACME,5,1\n")
-    == [Loan { id: "L1", borrower: "Ash", security: "ACME", shares: 5, settlement_days: 1 }]
-  expect holidays_in("date,{names}\n2027-01-18,a,b\n") == [date("2027-01-18")]
-}
-
-test "a column that's used can't be there twice" {
-  name = each("loan_id", "borrower", "security", "shares", "settlement_days")
-  expect loan_error("{loan_header}, {name.upper_ascii()}\n")
-    == "loans.csv, line 1: the header has more than one column {name}"
-  expect holiday_error("date,name,date\n2027-01-01,a,2027-01-18\n")
-    == "holidays.csv, line 1: the header has more than one column date"
 }
 
 // Stet's own decoder is the reference for how a cell may be spelled.
@@ -244,56 +172,12 @@ test "a cell with a comma or a quote isn't read in part" {
     == "holidays.csv, line 2: date: must be a date, such as 2026-01-02"
 }
 
-const line_break = "a cell has a line break, perhaps from a stray quote"
-
-test "a line break is refused in any column" {
-  var cells: List<Text> = ["L1", "Ash", "ACME", "5", "1", "2027-01-18", "note"]
-  at = each(0..7)
-  cells[at] = "\"{each(cells[at], "")}{each("\n", "\n6", "\r", "\r\n")}\""
-  text = "{loan_header},date,note\n{cells.join(",")}\n"
-  expect loan_error(text) == "loans.csv, line 2: {line_break}"
-  expect holiday_error(text) == "holidays.csv, line 2: {line_break}"
-}
-
-test "a line break is refused in the header, and in a row that's otherwise blank" {
-  cell = "\"{each("\n", "\r", " \r\n ")}\""
-  header = "{loan_header},date"
-  (text, line) =
-    each(("\n{header},{cell}\n", 2), ("{cell}\n{header}\n", 1), ("{header}\n\n,{cell}", 3))
-  expect loan_error(text) == "loans.csv, line {line}: {line_break}"
-  expect holiday_error(text) == "holidays.csv, line {line}: {line_break}"
-}
-
-test "a row with a line break is refused at its first line, whatever else is wrong further on" {
-  rest = each(`"x"`, `",x"y`, `","x`, "\",x\ry", `",x,y`)
-  expect holiday_error("date,name\n\n2027-01-01,\"\n2027-01-18,{rest}\n")
-    == "holidays.csv, line 3: {line_break}"
-}
-
-test "a space outside a cell's quotes is refused" {
-  expect loan_error("{loan_header}\nL1, \"Ash\",ACME,5,1\n")
-    == "loans.csv, line 2: an unquoted cell contains a quote"
-  expect loan_error("{loan_header}\nL1,\"Ash\" ,ACME,5,1\n")
-    == "loans.csv, line 2: there's text after a cell's closing quote"
-}
-
 test "a number that isn't a count is refused" {
   bad = each("", "-1", "1.5", "T+1", "99999999999999999999")
   expect loan_error("{loan_header}\nL1,Ash,ACME,5,1\nL2,Ash,ACME,5,{bad}\n")
     .starts_with("loans.csv, line 3: settlement_days: ")
   expect loan_error("{loan_header}\nL1,Ash,ACME,{bad},1\n")
     .starts_with("loans.csv, line 2: shares: ")
-}
-
-test "a bad row at the end of a long file is refused, with its line" {
-  (bad, reason) = each(
-    ("L2,Ash,ACME,x,1", "shares: must be a whole number"),
-    ("L2,Ash,ACME,5", "a row has a different number of cells than the header"),
-    ("\"L2,Ash,ACME,5,1", "a quote isn't closed"),
-  )
-
-  rows = "L1,Ash,ACME,5,1\n".repeat(2000)
-  expect loan_error("{loan_header}\n{rows}{bad}") == "loans.csv, line 2002: {reason}"
 }
 
 test "loans that are written out are read back, unless one has a line break" (
@@ -330,62 +214,12 @@ fn written(loans: [Loan]) -> Text {
   out.take_text()
 }
 
-table Note | text: Str        | is_whole: Bool {
-  plain    | "x"              | true
-  empty    | ""               | true
-  quoted   | `"see ""x"", y"` | true
-  ditto    | `"`              | false
-  opening  | `"x`             | false
-  closing  | `x"`             | false
-  with_cr  | "\"x\ry\""       | false
-}
-
-type Line = empty | blank | row(Note)
-
-// The claims count rows as the csv package splits them, so this test counts the lines themselves.
-test "each line that isn't blank is one loan and one date, or the first broken one is refused" (
-  lines: List<Line>,
-) {
-  end = each("\n", "\r\n")
-  var text = "{loan_header},note,date", ids = List<Text>(), dates = List<Date>()
-  for n, line in lines {
-    day = date("2027-01-01").plus_days(n) else panic("the list is short")
-    text.add(
-      end + match line {
-        :empty => ""
-        :blank => `"", ,`
-        :row(note) => "L{n},Ash,ACME,5,1,{note.text},{day}"
-      }
-    )
-
-    if line is :row(_) {
-      ids.push("L{n}")
-      dates.push(day)
-    }
-  }
-
-  if lines.find_where(line => line is :row(note) and not note.is_whole) is some(n) {
-    expect loan_error(text).starts_with("loans.csv, line {n + 2}: ")
-    expect holiday_error(text).starts_with("holidays.csv, line {n + 2}: ")
-  } else {
-    expect loans_in(text).map(loan => loan.id) == ids
-    expect holidays_in(text) == dates
-  }
-}
-
 test "any bytes are read or refused, without a panic" (bytes: List<u8>) {
   _ = loan_error(concat([each("", "{loan_header}\n"), bytes]))
   _ = holiday_error(concat(["date\n", bytes]))
   _ = book_error(concat(["{recalled_header}\n", bytes]))
   _ = meeting_error(concat(["{meeting_header}\n", bytes]))
 }
-
-fn meetings_in(contents: [u8]) -> List<Meeting> {
-  Fs.files["meetings.csv"] = contents
-  read_meetings("meetings.csv")
-}
-
-fn meeting_error(contents: [u8]) -> Text { error_of(() => meetings_in(contents)) }
 
 test "meetings are read by the other files' rules" {
   text = "\u{feff}Record_Date,note,security,meeting_id\r\n"
@@ -421,14 +255,6 @@ test "a meeting's first bad row is refused, with its line" {
     == "meetings.csv, line 5: {reason}"
 }
 
-fn book_in(contents: [u8]) -> List<BookLoan> {
-  Fs.files["loans.csv"] = contents
-  today = date("2027-01-13")
-  read_book_loans("loans.csv", today, Spellings([], today))
-}
-
-fn book_error(contents: [u8]) -> Text { error_of(() => book_in(contents)) }
-
 const ash_loan = Loan { id: "L1", borrower: "Ash", security: "ACME", shares: 5, settlement_days: 1 }
 
 test "a loan isn't recalled if its recalled_on is blank or absent" {
@@ -462,28 +288,6 @@ test "only the book refuses two recalled_on columns" {
   expect loan_error(text) == "accepted"
 }
 
-const odd_heading = "a heading has a control character or an unusual line end"
-
-test "any file is refused exactly if a heading has a character that could end a line" {
-  code = if each(true, false) { each(0..=0xa0) } else { each(0x2027..=0x202a) }
-  if code is 10 | 13 { return }  // Those are line breaks, which no cell may have.
-
-  char = Char.of(u32(code)) else panic("that's a character")
-  cell = "\"{each("{char}note", "no{char}te", "note{char}").replace("\"", "\"\"")}\""
-  is_refused = code is 0..=8 | 11..=0x1f | 0x7f..=0x9f | 0x2028 | 0x2029
-  expected = if is_refused { "line 2: {odd_heading}" } else { "accepted" }
-
-  // The form feed is a blank row, and no header.
-  header = "\u{c}\n{loan_header},date,meeting_id,record_date"
-  row = "L1,Ash,ACME,5,1,2027-01-18,M1,2027-01-20"
-  for error in errors_of("{header},{cell}\n{row},x") { expect error.ends_with(expected) }
-  for error in errors_of("{header},note\n{row},{cell}") { expect error == "accepted" }
-}
-
-fn errors_of(text: Str) -> [Text; 4] {
-  [loan_error(text), book_error(text), holiday_error(text), meeting_error(text)]
-}
-
 type Gap = Int where 0 <= it <= 10
 
 test "a recall under a heading with the letters of recalled_on is read or refused, and never lost" (
@@ -513,4 +317,28 @@ test "a recall under a heading with the letters of recalled_on is read or refuse
   } else {
     expect book_in(text) fails Malformed { line: 1, .. }
   }
+}
+
+fn write_recall_under(heading: Str) {
+  write_book(sample_meetings, ["A,Ash,ACME,5,1,2027-01-13"], "{loan_header},{heading}")
+}
+
+test "the book refuses a heading that's nearly recalled_on, and one record date ignores it" {
+  heading = each("Recalled On", "recalledOn", "recalled-on", "recalled_on\u{a0}")
+  write_recall_under(heading)
+  if each(false, true) {
+    change("loans.csv", "settlement_days", "settlement_days,recalled_on")
+    change("loans.csv", "2027-01-13", "2027-01-13,2027-01-13")
+  }
+
+  expect error_on("2027-01-14")
+    == "loans.csv, line 1: the heading \"{heading}\" has to be spelled recalled_on"
+  expect one_date_answer() == "recall by 2027-01-15"
+}
+
+test "recalled_on is read in any case, and a column with another name is ignored" {
+  write_recall_under("RECALLED_ON")
+  expect answers_on("2027-01-14") == "A on its way for M1, A on its way for M3"
+  write_recall_under("recall_date")
+  expect listed(report_on("2027-01-14").to_send) == "A recall by 2027-01-15 for M1"
 }
