@@ -6,12 +6,11 @@ import ./book_helpers {
 }
 import ./calendar { DatesNotCovered }
 import ./helpers {
-  after, change, date, loan_header, notice_periods, outer_saturdays, recalled_header, write,
-  write_calendar,
+  after, change, date, loan_header, notice_periods, outer_saturdays, recalled_header,
+  sample_holidays, write, write_calendar,
 }
 import ./input { Malformed, Unreadable }
 import ./model { counted_book }
-import ./recall
 
 with Fs, Disk, FileInfo, FileControl = FakeDisk.new()
 
@@ -45,13 +44,6 @@ test "a loan that was recalled in time isn't too late the next day" {
 
   expect listed(report.urgent) == "B too late for M1"
   expect listed(report.to_send) == "A recall by 2027-01-15 for M1, D recall by 2027-01-28 for M2"
-}
-
-test "the call for one record date ignores recalled_on" {
-  write_six_loans(["", "2027-01-13", each("2027-01-13", "soon"), "", "", ""])
-  (record_date, today) = (date("2027-01-20"), date("2027-01-14"))
-  report = recall.plan_recalls(["loans.csv"], "holidays.csv", record_date, notice_periods(), today)
-  expect "{report.recalls[2]}" == "C, 800 ACME with Elm: too late"
 }
 
 test "a recall counts from the first business day on or after it was sent" {
@@ -129,6 +121,49 @@ test "an overdue loan has its own total, its usual place among the urgent, and n
   ]
 
   expect report.no_meeting.map(entry => entry.loan.id) == ["E", "F", "H"]
+}
+
+test "an overdue loan with no shares is urgent, though its meetings print no overdue total" {
+  write_book(sample_meetings, ["A,Ash,ACME,0,1,2027-01-04"], recalled_header)
+  report = report_on("2027-01-14")
+  expect listed(report.urgent) == "A overdue for M1, A overdue for M3"
+  totals = "0 on their way, 0 still to recall, 0 too late"
+  expect "{report.meetings[0]}" == "M1, ACME with record date 2027-01-20: {totals}"
+  expect "{report.meetings[3]}" == "M3, ACME with record date 2027-02-10: {totals}"
+}
+
+test "a meeting on a Saturday is still coming that day, and has nothing to send" {
+  loans: List<Text> = ["A,Ash,ACME,1,1,", "B,Ash,ACME,2,1,2027-01-13", "C,Ash,ACME,4,1,2027-01-14"]
+  write_book(["M,ACME,2027-01-16"], loans, recalled_header)
+  report = report_on("2027-01-16", margin: 1)
+  expect outline(report) == ["M: A too late, B overdue, C too late; 0 0 5 2"]
+  expect listed(report.urgent) == "A too late for M, B overdue for M, C too late for M"
+  expect report.to_send.is_empty()
+}
+
+test "a holiday closes its day for every loan, whatever market its row names" {
+  write_book(sample_meetings, ["A,Ash,ACME,5,1"])
+  rows = ["date,market"] + sample_holidays.map(day => "{day},NY")
+  write("holidays.csv", rows)
+  expect answers_on("2027-01-15") == "A recall today for M1, A recall by 2027-02-08 for M3"
+
+  write("holidays.csv", rows + ["2027-01-19,Tokyo"])
+  expect answers_on("2027-01-15") == "A too late for M1, A recall by 2027-02-08 for M3"
+  expect listed(report_on("2027-01-15").to_send) == "A recall by 2027-02-08 for M3"
+}
+
+test "a file that's given twice counts twice" {
+  write_book(sample_meetings, ["A,Ash,ACME,5,1"])
+  report = report_on("2027-01-14", ["loans.csv", "loans.csv"], margin: 1)
+  expect outline(report) == [
+    "M1: A recall by 2027-01-15, A recall by 2027-01-15; 0 10 0 0",
+    "M4: ; 0 0 0 0",
+    "M2: ; 0 0 0 0",
+    "M3: A recall by 2027-02-08, A recall by 2027-02-08; 0 10 0 0",
+  ]
+
+  line = "A, 5 ACME with Ash: recall by 2027-01-15 for M1, send today"
+  expect report.to_send.map(entry => "{entry}") == [line, line]
 }
 
 test "a repeated row is two loans, at each of two meetings that give the same day" {

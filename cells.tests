@@ -3,7 +3,8 @@
 import csv
 import system { FakeDisk }
 import time { Date }
-import ./helpers { date, loan_header }
+import ./book_helpers { error_on, report_on, sample_meetings, write_book }
+import ./helpers { change, date, loan_header }
 import ./input_helpers { holiday_error, holidays_in, loan_error, loans_in }
 
 with Fs, Disk, FileInfo, FileControl = FakeDisk.new()
@@ -79,6 +80,13 @@ test "a count with a point or an exponent is read exactly, or refused" (
 test "a count in Excel's short form is refused, since it may have been rounded" {
   expect loan_error("{loan_header}\nL1,Ash,ACME,{each("1.2E+07", "1.00638E+11")},1\n")
     == "loans.csv, line 2: shares: must be a whole number"
+}
+
+test "a count with a small e goes into the totals as it's written" {
+  write_book(sample_meetings, ["A,Ash,ACME,1.2e+07,1"])
+  expect report_on("2027-01-14").meetings[0].still_to_recall == 12_000_000
+  change("loans.csv", "e+07", "E+07")
+  expect error_on("2027-01-14") == "loans.csv, line 2: shares: must be a whole number"
 }
 
 test "a range of holidays isn't read as its first day" {

@@ -1,7 +1,8 @@
 import system { FakeDisk }
+import ./book_helpers { write_sample_book, write_six_loans }
 import ./helpers {
   WinterDay, around_new_year, date, loan_header, notice_periods, outer_saturdays, sample_holidays,
-  write_calendar,
+  write, write_calendar,
 }
 import ./model { counted_deadline }
 
@@ -51,6 +52,29 @@ test "a loan is reported whatever its shares and security" {
 
 test "a file that's given twice is reported twice" {
   expect lines(plan(["b.csv", "a.csv", "b.csv"]).recalls) == ["B1: recall today"] + all_loans
+}
+
+test "the call for one record date ignores recalled_on" {
+  write_six_loans(["", "2027-01-13", each("2027-01-13", "soon"), "", "", ""])
+  (record_date, today) = (date("2027-01-20"), date("2027-01-14"))
+  report = plan_recalls(["loans.csv"], "holidays.csv", record_date, notice_periods(), today)
+  expect "{report.recalls[2]}" == "C, 800 ACME with Elm: too late"
+}
+
+test "the call for one record date gives that date to every security, and to recalled loans" {
+  write_sample_book()
+  (record_date, today) = (date("2027-02-01"), date("2027-01-14"))
+  report = plan_recalls(["loans.csv"], "holidays.csv", record_date, notice_periods(), today)
+  expect lines(report.recalls) == [
+    "A: recall by 2027-01-28",
+    "B: recall by 2027-01-25",
+    "C: recall by 2027-01-26",
+    "D: recall by 2027-01-28",
+    "E: recall by 2027-01-28",
+    "F: recall by 2027-01-28",
+  ]
+
+  expect report.urgent.is_empty()
 }
 
 test "each of a hundred files is read, even after one with no loans" {
@@ -103,6 +127,18 @@ test "a failing disk gives the whole report or an error" {
     report = plan(["a.csv", "b.csv"]) catch Unreadable(_) { return }
     expect lines(report.recalls) == all_loans
   })
+}
+
+test "a holiday on a weekend isn't moved to the day on which it's observed" {
+  write("loans.csv", [loan_header, "A,Ash,ACME,5,1"])
+  holidays: List<Text> = ["2027-01-01", "2027-07-04", "2027-12-25"]
+  is_observed_day_listed = each(false, true)
+  write_calendar(if is_observed_day_listed { holidays + ["2027-07-05"] } else { holidays })
+
+  (record_date, today) = (date("2027-07-07"), date("2027-06-28"))
+  report = plan_recalls(["loans.csv"], "holidays.csv", record_date, notice_periods(), today)
+  expect report.recalls[0].deadline
+    == :due_on(date(if is_observed_day_listed { "2027-07-02" } else { "2027-07-05" }))
 }
 
 test "every holiday of a long calendar counts" {

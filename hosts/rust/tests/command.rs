@@ -181,6 +181,20 @@ Due today or too late (0):
 }
 
 #[test]
+fn a_borrower_may_have_an_equals_sign_and_its_notice_a_plus() {
+    let path = concat!(env!("CARGO_TARGET_TMPDIR"), "/equals.csv");
+    let header = "loan_id,borrower,security,shares,settlement_days";
+    std::fs::write(path, format!("{header}\nA,Ash=UK,ACME,5,1\n")).unwrap();
+    let args = "2027-01-14 --meetings meetings.csv holidays.csv --notice Ash=UK=+2";
+    let output = command(args).arg(path).output().unwrap();
+    assert!(output.status.success());
+
+    let printed = String::from_utf8(output.stdout).unwrap();
+    assert!(printed.contains("\n    A, 5 ACME with Ash=UK: recall today for M1\n"));
+    assert!(printed.contains("\n    A, 5 ACME with Ash=UK: recall by 2027-02-05 for M3\n"));
+}
+
+#[test]
 fn a_mistake_prints_a_message_and_no_report() {
     for (args, message) in [
         (
