@@ -3,88 +3,12 @@
 must only panic explicitly
 
 import time { Date }
-import ./answer { Answer, SendDay, Timetable }
+import ./answer { Timetable }
 import ./calendar { Calendar, DateRange, DatesNotCovered }
-import ./message { printable }
-import ./schedule { Loan, Name, NoNoticePeriod }
+import ./loan { BookLoan, NoNoticePeriod }
+import ./meeting { Meeting }
+import ./report { BookReport, MeetingPlan, Standing }
 import ./terms { Terms }
-
-// A shareholder meeting, as one row of a meetings file gives it.
-pub data Meeting { id: Name, security: Name, record_date: Date }
-
-Meeting is Shown {
-  fn text(self) -> Text {
-    printable("{@id}, {@security} with record date {@record_date}")
-  }
-}
-
-// A loan, and the day on which its recall was sent, if it has been.
-pub data BookLoan { loan: Loan, recalled_on: Date? }
-
-BookLoan is Shown {
-  fn text(self) -> Text {
-    sent = if @recalled_on is some(date) { ", recalled on {date}" } else { "" }
-    printable("{@loan.id}, {@loan.shares} {@loan.security} with {@loan.borrower}{sent}")
-  }
-}
-
-// A loan's answer at one of its meetings.
-pub data Standing {
-  loan: BookLoan,
-  meeting_id: Name,
-  answer: Answer,
-  // Only a recall to send has one, and only if there's a margin.
-  send_day: SendDay? = none,
-}
-
-Standing is Shown {
-  fn text(self) -> Text {
-    send = if @send_day is some(day) { ", {day}" } else { "" }
-    "{@loan}: {@answer} for {printable(@meeting_id)}{send}"
-  }
-}
-
-// The deadline of a recall that's to be sent.
-fn Standing.day(self, today: Date) -> Date {
-  if @answer is :due_on(date) { date } else { today }
-}
-
-// A coming meeting, its loans in the files' order, and their shares by answer. No list is long
-// enough for its shares to overflow an i128.
-pub data MeetingPlan {
-  meeting: Meeting,
-  loans: List<Standing>,
-  on_their_way: i128,
-  // The shares that are due today or later.
-  still_to_recall: i128,
-  too_late: i128,
-  overdue: i128,
-}
-
-MeetingPlan is Shown {
-  fn text(self) -> Text {
-    overdue = if @overdue == 0 { "" } else { ", {@overdue} overdue" }
-    "{@meeting}: {@on_their_way} on their way, {@still_to_recall} still to recall, "
-      + "{@too_late} too late{overdue}"
-  }
-}
-
-// Where every loan stands at each of its meetings.
-pub data BookReport {
-  // The coming meetings by record date, with ties in the file's order.
-  meetings: List<MeetingPlan>,
-  // Those of their loans that are due today, too late or overdue, in the same order.
-  urgent: List<Standing>,
-  // Each loan that has a recall day, at the first meeting that gives its earliest one. They're in
-  // order of that day, and then in the files' order.
-  to_send: List<Standing>,
-  // The loans that have no coming meeting, in the files' order.
-  no_meeting: List<BookLoan>,
-  // The meetings whose record dates are before today, in the file's order.
-  passed: List<Meeting>,
-}
-
-pub fn Meeting.is_coming(self, today: Date) -> Bool { @record_date >= today }
 
 pub fn check_coverage(
   file: Str,
@@ -155,6 +79,7 @@ pub fn plan(
   passed = meetings.filter(meeting => not meeting.is_coming(today))
   days = days_needed(loans, meetings, today)
     else return BookReport { meetings: [], urgent: [], to_send: [], no_meeting: loans, passed }
+
   planner = Planner { timetable: Timetable(calendar, days.first, days.last), notice_days, today }
 
   coming = coming_in_order(meetings, today)

@@ -4,7 +4,6 @@ import ./book_helpers {
   report_on, sample_meetings, write_book, write_loans, write_meetings, write_sample_book,
   write_six_loans,
 }
-import ./calendar { DatesNotCovered }
 import ./helpers {
   after, change, date, loan_header, notice_periods, outer_saturdays, recalled_header,
   sample_holidays, write, write_calendar,
@@ -227,33 +226,6 @@ test "each problem comes before those that were there already" {
 test "a recalled loan needs a notice period, even if no meeting is coming" {
   write_book([], ["A,Oak,ACME,100,1,2027-01-12", "B,Yew,ACME,100,1,"], recalled_header)
   expect report_on("2027-01-13") fails NoNoticePeriod { borrower: "Oak", loan_id: "A" }
-}
-
-test "each part of the report is one line that's safe to print, whatever its text" (text: Name) {
-  day = date("2027-01-13")
-  meeting = Meeting { id: text, security: text, record_date: day }
-  loan = BookLoan {
-    loan: Loan { id: text, borrower: text, security: text, shares: 1, settlement_days: 1 },
-    recalled_on: day,
-  }
-
-  plan = MeetingPlan {
-    meeting,
-    loans: [],
-    on_their_way: 0,
-    still_to_recall: 0,
-    too_late: 0,
-    overdue: 0,
-  }
-
-  line = each(
-    "{meeting}",
-    "{loan}",
-    "{Standing { loan, meeting_id: text, answer: :on_its_way }}",
-    "{plan}",
-  )
-
-  expect not line.chars.any(char => char.is_unsafe_to_print())
 }
 
 // Today is any day of one week.

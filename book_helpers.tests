@@ -2,13 +2,14 @@
 
 import system { FakeDisk }
 import time { Date }
-import ./book { BookLoan, BookReport, Meeting, Standing }
 import ./helpers {
   after, date, error_of, loan_header, meeting_header, notice_periods, recalled_header,
   sample_holidays, write, write_calendar,
 }
+import ./loan { BookLoan, Loan }
+import ./meeting { Meeting }
 import ./recall
-import ./schedule { Loan }
+import ./report { BookReport, Standing }
 
 with Fs, Disk, FileInfo, FileControl = FakeDisk.new()
 

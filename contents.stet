@@ -4,8 +4,8 @@
 import csv
 import system
 import time { Date }
-import ./book { BookLoan, Meeting }
-import ./schedule { Loan }
+import ./loan { BookLoan, Loan }
+import ./meeting { Meeting }
 import ./spelling { Spellings }
 
 // Each record of a calendar gives one holiday, in order.

@@ -6,10 +6,10 @@ import csv
 import io
 import system
 import time { Date }
-import ./book { BookLoan, Meeting }
 import ./contents
+import ./loan { BookLoan, Loan }
+import ./meeting { Meeting }
 import ./message { printable }
-import ./schedule { Loan }
 import ./sheet { BadLine, Column, Sheet }
 import ./spelling { Spellings }
 

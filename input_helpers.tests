@@ -2,10 +2,10 @@
 
 import system { FakeDisk }
 import time { Date }
-import ./book { BookLoan, Meeting }
 import ./helpers { date, error_of }
 import ./input { read_book_loans, read_holidays, read_loans, read_meetings }
-import ./schedule { Loan }
+import ./loan { BookLoan, Loan }
+import ./meeting { Meeting }
 import ./spelling { Spellings }
 
 with Fs, Disk, FileInfo, FileControl = FakeDisk.new()

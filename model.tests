@@ -3,8 +3,10 @@
 
 import time { Date }
 import ./answer { Answer, SendDay }
-import ./book { BookLoan, BookReport, Meeting, MeetingPlan, Standing }
 import ./deadline { Deadline }
+import ./loan { BookLoan }
+import ./meeting { Meeting }
+import ./report { BookReport, MeetingPlan, Standing }
 
 pub fn counted_deadline(
   today: Date,
@@ -65,6 +67,7 @@ pub fn counted_book(
   margin: Int?,
 ) -> BookReport {
   var report = BookReport { meetings: [], urgent: [], to_send: [], no_meeting: [], passed: [] }
+
   report.passed = meetings.filter(meeting => meeting.record_date < today)
 
   days = today.through(meetings.map(meeting => meeting.record_date).max() else today)

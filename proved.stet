@@ -2,10 +2,12 @@
 
 import time { Date }
 import ./answer { SendDay }
-import ./book { BookLoan, BookReport, Meeting, MeetingPlan, Standing }
 import ./calendar { Calendar }
 import ./contents
 import ./deadline { Deadline }
+import ./loan { BookLoan }
+import ./meeting { Meeting }
+import ./report { BookReport, MeetingPlan, Standing }
 import ./terms { Terms }
 
 // A date that the fund is given is never in the past, on a weekend or on a holiday.

@@ -3,10 +3,12 @@
 must only panic explicitly
 
 import time { Date }
-import ./book { BookLoan, BookReport }
+import ./book
 import ./calendar { Calendar, DatesNotCovered }
 import ./input { Malformed, Unreadable }
-import ./schedule { Loan, NoNoticePeriod, Report }
+import ./loan { BookLoan, Loan, NoNoticePeriod }
+import ./report { BookReport }
+import ./schedule { Report }
 import ./spelling { Spellings }
 import ./terms { Terms }
 

@@ -5,6 +5,7 @@ import ./helpers {
   write, write_calendar,
 }
 import ./model { counted_deadline }
+import ./schedule { Recall }
 
 fn fund_disk() -> FakeDisk {
   var disk = FakeDisk.new()
@@ -24,7 +25,7 @@ fn plan(
   plan_recalls(loan_files, holiday_file, date("2027-01-20"), notice_periods(), date(today))
 }
 
-fn lines(recalls: [schedule.Recall]) -> List<Text> {
+fn lines(recalls: [Recall]) -> List<Text> {
   recalls.map(recall => "{recall.loan.id}: {recall.deadline}")
 }
 
@@ -228,10 +229,8 @@ test "the report agrees with counting forward for each row of each file" (
       text.add("{loan.id},{loan.borrower},{loan.security},{loan.shares},{loan.settlement_days}\n")
       notice = notices[Int(row.borrower)]
       deadline = counted_deadline(today, record_date, holidays, notice, row.settlement)
-      expected.recalls.push(schedule.Recall { loan, deadline })
-      if deadline is :too_late | :due_today {
-        expected.urgent.push(schedule.Recall { loan, deadline })
-      }
+      expected.recalls.push(Recall { loan, deadline })
+      if deadline is :too_late | :due_today { expected.urgent.push(Recall { loan, deadline }) }
     }
 
     names.push("{n}.csv")

@@ -5,19 +5,8 @@ must only panic explicitly
 import time { Date }
 import ./calendar { Calendar }
 import ./deadline { Deadline }
+import ./loan { Loan, NoNoticePeriod }
 import ./message { printable }
-
-pub type Name = Text where not it.is_blank(), "can't be blank"
-
-// Shares that are out on loan, as one row of a loan file gives them.
-pub data Loan {
-  id: Name,
-  borrower: Name,
-  security: Text,
-  shares: Size,
-  // The business days that a return takes to settle, once the borrower's notice has run out.
-  settlement_days: Size,
-}
 
 // A loan, and when it has to be recalled.
 pub data Recall { loan: Loan, deadline: Deadline }
@@ -34,15 +23,6 @@ pub data Report {
   recalls: List<Recall>,
   // Those of `recalls` that are due today or too late, in the same order.
   urgent: List<Recall>,
-}
-
-// A loan's borrower isn't among the notice periods.
-pub data NoNoticePeriod { borrower: Text, loan_id: Text }
-
-NoNoticePeriod is Shown {
-  fn text(self) -> Text {
-    printable("no notice period for {@borrower}, who has loan {@loan_id}")
-  }
 }
 
 pub fn plan(

@@ -7,7 +7,7 @@ import ./input { Malformed }
 import ./input_helpers {
   book_error, holiday_error, holidays_in, line_break, loan_error, loans_in, meeting_error,
 }
-import ./schedule { Loan }
+import ./loan { Loan }
 
 with Fs, Disk, FileInfo, FileControl = FakeDisk.new()
 

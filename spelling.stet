@@ -3,7 +3,7 @@
 must only panic explicitly
 
 import time { Date }
-import ./book { Meeting }
+import ./meeting { Meeting }
 import ./terms
 
 // The coming meetings by their folded security. A group keeps only its first two spellings, since

@@ -2,8 +2,10 @@
 // here is built.
 
 import time { Date }
-import ./book { BookLoan, BookReport, Meeting, MeetingPlan, Standing }
-import ./calendar { Calendar }
+import ./calendar { Calendar, DateRange }
+import ./loan { BookLoan }
+import ./meeting { Meeting }
+import ./report { BookReport, MeetingPlan, Standing }
 
 // What a report is judged by, besides its loans and meetings.
 pub spec data Terms { calendar: Calendar, notice_days: Map<Text, Size>, today: Date }
@@ -186,7 +188,7 @@ pub spec fn is_covered(
 // These are the days from today, or from the earliest recall for a coming meeting, to the latest
 // record date.
 pub spec fn are_needed(
-  days: calendar.DateRange,
+  days: DateRange,
   loans: [BookLoan],
   meetings: [Meeting],
   today: Date,
