@@ -2,9 +2,9 @@
 
 must only panic explicitly
 
-import time { Date, DayNumber }
+import time { Date }
 import ./calendar { Calendar }
-import ./deadline { Deadline }
+import ./deadline { Deadline, Timetable }
 
 // Whether a loan's shares can be back by a meeting's record date.
 pub type Answer =
@@ -55,6 +55,37 @@ pub spec fn Answer.is_right(
   }
 }
 
+// The answer for a loan whose recall takes `lead` business days.
+pub fn find(
+  timetable: Timetable,
+  lead: u64,
+  recalled_on: Date?,
+  record_date: Date,
+  today: Date,
+) -> Answer {
+  proved require timetable.first <= today <= timetable.last and record_date <= timetable.last
+  proved require if recalled_on is some(sent) { timetable.first <= sent }
+  claim result.is_right(
+    timetable.calendar,
+    lead,
+    recalled_on,
+    time.epoch_day(today),
+    time.epoch_day(record_date),
+  )
+
+  if recalled_on is some(sent) {
+    if timetable.settles_by(sent, lead, today.day_number() - 1) { return :overdue }
+    is_in_time = timetable.settles_by(sent, lead, record_date.day_number())
+    return if is_in_time { :on_its_way } else { :too_late }
+  }
+
+  match timetable.deadline(lead, record_date, today) {
+    :too_late => :too_late
+    :due_today => :due_today
+    :due_on(date) => :due_on(date)
+  }
+}
+
 // The day to send a recall, so as to leave a margin before its deadline.
 pub type SendDay =
   | today
@@ -92,137 +123,19 @@ pub spec fn SendDay.is_right(
       or every sooner in today..day { not calendar.is_business_day(sooner) })
 }
 
-// One countdown that serves every record date and every sent recall from `first` to `last`. A
-// countdown for each meeting would be too slow when thousands of them are far ahead.
-pub type Timetable {
-  pub readonly calendar: Calendar,
-  pub readonly first: Date,
-  pub readonly last: Date,
-  countdown: List<DayNumber>,
-}
-  claim is_countdown(@countdown, @calendar, time.epoch_day(@first), time.epoch_day(@last))
-
-// The list has just the business days from `last` back to `first`, latest first.
-spec fn is_countdown(days: [DayNumber], calendar: Calendar, first: Int, last: Int) -> Bool {
-  (every day in days { first <= day <= last and calendar.is_business_day(day) })
-    and (every i, day in days {
-      every j in 0..i { days[j] > day }
-    })
-    and every day in first..last + 1 {
-      if calendar.is_business_day(day) {
-        any each in days { each == day }
-      }
-    }
-}
-
-pub fn Timetable.new(calendar: Calendar, first: Date, last: Date) -> Timetable {
-  claim identical(result.calendar, calendar) and result.first == first and result.last == last
-
-  countdown = calendar.countdown(first.day_number(), last.day_number())
-  Timetable { calendar, first, last, countdown }
-}
-
-// The answer for a loan whose recall takes `lead` business days.
-pub fn Timetable.answer(
-  self,
-  lead: Int,
-  recalled_on: Date?,
-  record_date: Date,
-  today: Date,
-) -> Answer {
-  proved require lead >= 0 and @first <= today <= @last and record_date <= @last
-  proved require if recalled_on is some(sent) { @first <= sent }
-  claim result.is_right(
-    @calendar,
-    lead,
-    recalled_on,
-    time.epoch_day(today),
-    time.epoch_day(record_date),
-  )
-
-  if recalled_on is some(sent) {
-    if @settles_by(sent, lead, today.day_number() - 1) { return :overdue }
-    return if @settles_by(sent, lead, record_date.day_number()) { :on_its_way } else { :too_late }
-  }
-
-  day = @last_day(lead, record_date.day_number()) else return :too_late
-  if day < today.day_number() { return :too_late }
-  if day == today.day_number() { :due_today } else { :due_on(Date.from_day_number(day)) }
-}
-
 // The business day that's `margin` of them before `deadline`, which is one itself. If that day has
 // passed, it's the first business day that's left.
-pub fn Timetable.send_day(self, deadline: Date, margin: u64, today: Date) -> SendDay {
-  proved require @first <= today <= deadline and deadline <= @last
-  proved require @calendar.is_business_day(time.epoch_day(deadline))
-  claim result.is_right(@calendar, margin, time.epoch_day(today), time.epoch_day(deadline))
+pub fn send_day(timetable: Timetable, deadline: Date, margin: u64, today: Date) -> SendDay {
+  proved require timetable.first <= today <= deadline and deadline <= timetable.last
+  proved require timetable.calendar.is_business_day(time.epoch_day(deadline))
+  claim result.is_right(timetable.calendar, margin, time.epoch_day(today), time.epoch_day(deadline))
 
-  // The business days from the deadline back to today.
-  start = @countdown.partition_point(day => day > deadline.day_number())
-  end = @countdown.partition_point(day => day >= today.day_number())
-  left = @countdown[start..end]
-  day = left[Int(min(margin, u64(left.size - 1)))]
-
-  spec (from, to) = (time.epoch_day(today), time.epoch_day(deadline))
-
-  // Those days are a countdown too, in which a margin is counted as a lead would be.
-  prove is_countdown(left, @calendar, from, to)
-  proof counts_down(left, @calendar, from, to, day, margin)
-  proof counts_down(left, @calendar, from, to, day + 1, margin)
-
-  if day == today.day_number() { :today } else { :on(Date.from_day_number(day)) }
-}
-
-fn Timetable.settles_by(self, sent: Date, lead: Int, day: Int) -> Bool {
-  proved require lead >= 0 and @first <= sent and day <= time.epoch_day(@last)
-  claim result == @calendar.settles_in_time(time.epoch_day(sent), lead, day)
-
-  @last_day(lead, day) is some(last) and sent.day_number() <= last
-}
-
-// The last day to send a recall that takes `lead` business days, or none if that's before `first`.
-fn Timetable.last_day(self, lead: Int, record_day: Int) -> DayNumber? {
-  proved require lead >= 0 and record_day <= time.epoch_day(@last)
-  claim if result is some(day) {
-    @calendar.is_business_day(day) and day >= time.epoch_day(@first)
+  // A margin is counted back from a deadline just as a lead is from a record date.
+  day = match timetable.deadline(margin, deadline, today) {
+    :due_on(date) => date
+    :due_today => today
+    :too_late => timetable.next_business_day(today) else never
   }
 
-  claim every day: Int {
-    if day >= time.epoch_day(@first) {
-      @calendar.settles_in_time(day, lead, record_day) == (result is some(last) and day <= last)
-    }
-  }
-
-  days_after = @countdown.partition_point(day => day > record_day)
-  spec first = time.epoch_day(@first)
-  spec left = @countdown[days_after..]
-  prove every day: Int {
-    if day >= first {
-      @calendar.settles_in_time(day, lead, record_day) == (lead < left.size and day <= left[lead])
-    }
-  } by {
-    if day >= first { counts_down(left, @calendar, first, record_day, day, lead) }
-  }
-
-  @countdown[days_after..].get(lead)
-}
-
-// Item n of a countdown is the last day to send a recall that takes n business days.
-proof fn counts_down(
-  days: [DayNumber],
-  calendar: Calendar,
-  first: Int,
-  last: Int,
-  day: Int,
-  lead: Int,
-) {
-  require is_countdown(days, calendar, first, last), day >= first, lead >= 0
-  decreases max(last + 1 - day, 0)
-
-  claim calendar.settles_in_time(day, lead, last) == (lead < days.size and day <= days[lead])
-
-  if day <= last {
-    counts_down(days, calendar, first, last, day + 1, lead)
-    if lead > 0 { counts_down(days, calendar, first, last, day + 1, lead - 1) }
-  }
+  if day == today { :today } else { :on(day) }
 }

@@ -6,9 +6,9 @@ fn sample_timetable() -> Timetable {
   Timetable(Calendar([date("2027-01-18")]), date("2027-01-01"), date("2027-02-15"))
 }
 
-fn answer_for(lead: Int, recalled_on: Str?, record_date: Str, today: Str) -> Text {
+fn answer_for(lead: u64, recalled_on: Str?, record_date: Str, today: Str) -> Text {
   timetable = sample_timetable()
-  "{timetable.answer(lead, recalled_on.map(day => date(day)), date(record_date), date(today))}"
+  "{find(timetable, lead, recalled_on.map(day => date(day)), date(record_date), date(today))}"
 }
 
 test "a loan that isn't recalled is ahead, then due today, then too late" {
@@ -30,7 +30,7 @@ test "a recall that takes no days is overdue the day after it's sent" {
 test "nothing is overdue on the earliest date that there is" {
   (today, record_date) = (date("0000-01-01"), date("0000-01-03"))
   timetable = Timetable(Calendar([]), today, record_date)
-  expect timetable.answer(0, today, record_date, today) is :on_its_way
+  expect find(timetable, 0, today, record_date, today) is :on_its_way
 }
 
 test "a recall that was sent on a closed day counts from the next business day" {
@@ -51,9 +51,10 @@ fn send_day_for(deadline: Str, margin: u64, today: Str) -> Text {
 
 // A thorough run damages these tests' dates, and nothing tests a `proved require` as it runs.
 fn checked_send_day(timetable: Timetable, deadline: Date, margin: u64, today: Date) -> SendDay {
-  require timetable.first <= today <= deadline, timetable.countdown.has(deadline.day_number())
+  require timetable.first <= today <= deadline, deadline <= timetable.last
+  require timetable.calendar.is_open(deadline.day_number())
 
-  timetable.send_day(deadline, margin, today)
+  send_day(timetable, deadline, margin, today)
 }
 
 test "a margin is counted back in business days" {
@@ -90,7 +91,7 @@ test "an answer agrees with counting forward, however far the timetable reaches"
   recalled_on = each(none, some(sent))
 
   timetable = Timetable(Calendar(holidays), first, after(record_date, gaps[4]))
-  expect timetable.answer(notice + settlement, recalled_on, record_date, today)
+  expect find(timetable, u64(notice + settlement), recalled_on, record_date, today)
     == counted_answer(today, record_date, holidays, notice, settlement, recalled_on)
 }
 
@@ -104,6 +105,6 @@ test "a send day agrees with counting forward, however far the timetable reaches
   holidays = holiday_offsets.map(offset => after(deadline, -1 - offset))
 
   timetable = Timetable(Calendar(holidays), after(today, -gaps[1]), after(deadline, gaps[2]))
-  expect timetable.send_day(deadline, u64(margin), today)
+  expect send_day(timetable, deadline, u64(margin), today)
     == counted_send_day(today, deadline, holidays, margin)
 }

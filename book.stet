@@ -3,8 +3,9 @@
 must only panic explicitly
 
 import time { Date }
-import ./answer { Timetable }
+import ./answer
 import ./calendar { Calendar, DateRange, DatesNotCovered }
+import ./deadline { Timetable }
 import ./loan { BookLoan, NoNoticePeriod }
 import ./meeting { Meeting }
 import ./report { BookReport, MeetingPlan, Standing }
@@ -113,7 +114,7 @@ pub fn add_send_days(edit recalls: List<Standing>, margin: u64, calendar: Calend
   last = recalls.last() else return
   timetable = Timetable(calendar, today, last.day(today))
   for edit recall in recalls {
-    recall.send_day = timetable.send_day(recall.day(today), margin, today)
+    recall.send_day = answer.send_day(timetable, recall.day(today), margin, today)
   }
 }
 
@@ -262,9 +263,12 @@ fn Planner.standing(self, entry: BookLoan, meeting: Meeting) -> Standing {
   claim (result.answer is :due_today | :due_on(_))
     == (entry.recalled_on is none and @terms().is_in_time(entry, time.epoch_day(@today), meeting))
 
-  lead = @notice_days[entry.loan.borrower] + entry.loan.settlement_days
-  answer = @timetable.answer(lead, entry.recalled_on, meeting.record_date, @today)
-  Standing { loan: entry, meeting_id: meeting.id, answer }
+  lead = u64(@notice_days[entry.loan.borrower] + entry.loan.settlement_days)
+  Standing {
+    loan: entry,
+    meeting_id: meeting.id,
+    answer: answer.find(@timetable, lead, entry.recalled_on, meeting.record_date, @today),
+  }
 }
 
 proof fn only_own_meetings_count(given: Terms, entry: BookLoan, meetings: [Meeting]) {

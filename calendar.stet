@@ -29,6 +29,13 @@ pub spec fn Calendar.is_business_day(self, day: Int) -> Bool {
   not is_weekend(day) and not @is_holiday(day)
 }
 
+// The code's own test for a business day.
+pub fn Calendar.is_open(self, day: DayNumber) -> Bool {
+  claim result == @is_business_day(day)
+
+  Date.from_day_number(day).weekday() <= 5 and not @holidays.has(day)
+}
+
 // A calendar only speaks for the days from the earliest date that it lists to the latest.
 pub spec fn covers_day(holidays: [Date], day: Int) -> Bool {
   holidays.any(holiday => time.epoch_day(holiday) <= day)
@@ -87,30 +94,4 @@ pub spec fn Calendar.settles_in_time(self, day: Int, lead: Int, record_day: Int)
   if day > record_day { return false }
   if not @is_business_day(day) { return @settles_in_time(day + 1, lead, record_day) }
   lead == 0 or @settles_in_time(day + 1, lead - 1, record_day)
-}
-
-// Returns the business days from `record_day` back to `today`, latest first. So item n is the last
-// day to send a recall that takes n business days, and if there's no item n, that day has passed.
-pub fn Calendar.countdown(self, today: DayNumber, record_day: DayNumber) -> List<DayNumber> {
-  claim every day in result { today <= day <= record_day and @is_business_day(day) }
-  claim every day: Int, lead: Int {
-    if day >= today and lead >= 0 {
-      @settles_in_time(day, lead, record_day) == (lead < result.size and day <= result[lead])
-    }
-  }
-
-  claim every i, day in result {
-    every j in 0..i { result[j] > day }
-  }
-
-  claim every day in today..record_day + 1 {
-    if @is_business_day(day) { result.has(day) }
-  }
-
-  var days = List<DayNumber>()
-  for day in reverse today..record_day + 1 {
-    if Date.from_day_number(day).weekday() <= 5 and not @holidays.has(day) { days.push(day) }
-  }
-
-  days
 }

@@ -4,7 +4,7 @@ must only panic explicitly
 
 import time { Date }
 import ./calendar { Calendar }
-import ./deadline { Deadline }
+import ./deadline { Deadline, Timetable }
 import ./loan { Loan, NoNoticePeriod }
 import ./message { printable }
 
@@ -27,7 +27,7 @@ pub data Report {
 
 pub fn plan(
   loans: [Loan],
-  calendar: Calendar,
+  take calendar: Calendar,
   record_date: Date,
   notice_days: Map<Text, Size>,
   today: Date,
@@ -44,13 +44,13 @@ pub fn plan(
     result.urgent == result.recalls.filter(recall => recall.deadline is :too_late | :due_today)
   }
 
-  countdown = calendar.countdown(today.day_number(), record_date.day_number())
+  timetable = Timetable(calendar, today, record_date)
   var recalls = List<Recall>()
   for loan in loans {
     notice = notice_days.get(loan.borrower)
       else fail NoNoticePeriod { borrower: loan.borrower, loan_id: loan.id }
-    lead = notice + loan.settlement_days
-    recalls.push(Recall { loan, deadline: deadline.find(countdown, lead, today.day_number()) })
+    lead = u64(notice + loan.settlement_days)
+    recalls.push(Recall { loan, deadline: timetable.deadline(lead, record_date, today) })
   }
 
   urgent = recalls.filter(recall => recall.deadline is not :due_on(_))

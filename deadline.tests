@@ -2,8 +2,8 @@ import ./helpers { date }
 
 fn days_left(today: Str, record_date: Str, holidays: [Str] = []) -> List<Text> {
   calendar = Calendar(holidays.map(holiday => date(holiday)))
-  days = calendar.countdown(date(today).day_number(), date(record_date).day_number())
-  days.map(day => "{Date.from_day_number(day)}")
+  timetable = Timetable(calendar, date(today), date(record_date))
+  timetable.countdown.map(day => "{Date.from_day_number(day)}")
 }
 
 test "the countdown skips weekends and holidays" {
