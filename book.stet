@@ -4,7 +4,8 @@ must only panic explicitly
 
 import time { Date }
 import ./answer
-import ./calendar { Calendar, DateRange, DatesNotCovered }
+import ./calendar { Calendar }
+import ./coverage { DateRange, DatesNotCovered }
 import ./deadline { Timetable }
 import ./loan { BookLoan, NoNoticePeriod }
 import ./meeting { Meeting }
@@ -21,7 +22,7 @@ pub fn check_coverage(
   claim succeeds == terms.is_covered(holidays, loans, meetings, today)
 
   days = days_needed(loans, meetings, today) else return
-  calendar.check_coverage(file, holidays, days.first, days.last)
+  coverage.check(file, holidays, days.first, days.last)
 }
 
 // The days that the calendar has to cover, or none if no meeting is coming.

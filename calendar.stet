@@ -1,10 +1,8 @@
-// Knows which days a calendar covers, which are business days, and which of those are left before a
-// record date.
+// Knows which days are business days, and says what it means for a recall to settle in time.
 
 must only panic explicitly
 
 import time { Date, DayNumber }
-import ./message { printable }
 
 pub type Calendar { holidays: Set<Int> }
 
@@ -34,56 +32,6 @@ pub fn Calendar.is_open(self, day: DayNumber) -> Bool {
   claim result == @is_business_day(day)
 
   Date.from_day_number(day).weekday() <= 5 and not @holidays.has(day)
-}
-
-// A calendar only speaks for the days from the earliest date that it lists to the latest.
-pub spec fn covers_day(holidays: [Date], day: Int) -> Bool {
-  holidays.any(holiday => time.epoch_day(holiday) <= day)
-    and holidays.any(holiday => time.epoch_day(holiday) >= day)
-}
-
-pub spec fn covers(holidays: [Date], today: Date, record_date: Date) -> Bool {
-  every day in time.epoch_day(today)..time.epoch_day(record_date) + 1 { covers_day(holidays, day) }
-}
-
-// The days from `first` to `last`, both included.
-pub data DateRange { first: Date, last: Date }
-
-// The calendar doesn't cover every day from today to the record date, so it may lack a holiday.
-pub data DatesNotCovered {
-  file: Text,
-  // The earliest and latest dates in the file, or none if it lists no dates.
-  listed: DateRange?,
-  // The first and last days that it has to cover. For `plan_book`, the first may be the day of a
-  // recall that was sent before today, and the last is the latest record date.
-  today: Date,
-  record_date: Date,
-}
-
-DatesNotCovered is Shown {
-  fn text(self) -> Text {
-    extent = if @listed is some(range) {
-      "covers {range.first} to {range.last}"
-    } else {
-      "lists no dates"
-    }
-
-    "{printable(@file)} {extent}, but has to cover {@today} to {@record_date}"
-  }
-}
-
-pub fn check_coverage(file: Str, holidays: [Date], today: Date, record_date: Date)
-    fails DatesNotCovered {
-  claim succeeds == covers(holidays, today, record_date)
-
-  if record_date < today { return }
-  listed = listed_range(holidays)
-  if listed is some(range) and range.first <= today and record_date <= range.last { return }
-  fail DatesNotCovered { file, listed, today, record_date }
-}
-
-fn listed_range(holidays: [Date]) -> DateRange? {
-  DateRange { first: try holidays.min(), last: try holidays.max() }
 }
 
 // Whether a recall that's sent on `day`, and takes `lead` business days, lands on or before

@@ -3,7 +3,6 @@ import time { Date }
 import ./book_helpers {
   LoanRow, Offset, Security, error_on, outline, report_on, write_book, write_loans, write_meetings,
 }
-import ./calendar { DateRange, DatesNotCovered }
 import ./helpers {
   WinterDay, after, around_new_year, change, date, loan_header, recalled_header, sample_holidays,
   write, write_calendar,

@@ -4,6 +4,7 @@ import time { Date }
 import ./answer { SendDay }
 import ./calendar { Calendar }
 import ./contents
+import ./coverage
 import ./deadline { Deadline }
 import ./loan { BookLoan }
 import ./meeting { Meeting }
@@ -37,10 +38,10 @@ pub proof fn holidays_beyond_the_calendar_are_harmless(
 ) {
   spec (from, to) = (time.epoch_day(today), time.epoch_day(record_date))
 
-  require calendar.covers(holidays, today, record_date)
+  require coverage.covers(holidays, today, record_date)
   require answer.is_right(Calendar(holidays), lead, from, to)
   require every day: Int {
-    if calendar.covers_day(holidays, day) {
+    if coverage.covers_day(holidays, day) {
       market.is_holiday(day) == Calendar(holidays).is_holiday(day)
     }
   }

@@ -1,10 +1,13 @@
-// Finds the latest day to recall lent shares, so that they're back by a proxy vote's record date.
+// The calls that Rust makes. They read the fund's files, and find the latest day to recall lent
+// shares so that they're back in time to vote: `plan_book` for each meeting in a list, and
+// `plan_recalls` for one record date.
 
 must only panic explicitly
 
 import time { Date }
 import ./book
-import ./calendar { Calendar, DatesNotCovered }
+import ./calendar { Calendar }
+import ./coverage { DatesNotCovered }
 import ./input { Malformed, Unreadable }
 import ./loan { BookLoan, Loan, NoNoticePeriod }
 import ./report { BookReport }
@@ -31,7 +34,7 @@ export fn plan_recalls(
   claim if succeeds {
     any input.read_holidays(file) returned holidays {
       file == holiday_file
-        and calendar.covers(holidays, today, record_date)
+        and coverage.covers(holidays, today, record_date)
         and every recall in result.recalls {
           schedule.is_right(recall, Calendar(holidays), record_date, notice_days, today)
         }
@@ -59,7 +62,7 @@ export fn plan_recalls(
       or lacks_notice(notice_days))
 
   holidays = input.read_holidays(holiday_file)
-  calendar.check_coverage(holiday_file, holidays, today, record_date)
+  coverage.check(holiday_file, holidays, today, record_date)
 
   var loans = List<Loan>()
   for file in loan_files {
@@ -74,7 +77,7 @@ export fn plan_recalls(
 
 // Whether the calendar that has been read leaves a day uncovered.
 spec fn lacks_coverage(today: Date, record_date: Date) -> Bool {
-  any input.read_holidays returned holidays { not calendar.covers(holidays, today, record_date) }
+  any input.read_holidays returned holidays { not coverage.covers(holidays, today, record_date) }
 }
 
 // Whether a loan that has been read has a borrower with no notice period.

@@ -2,7 +2,8 @@
 // here is built.
 
 import time { Date }
-import ./calendar { Calendar, DateRange }
+import ./calendar { Calendar }
+import ./coverage { DateRange }
 import ./loan { BookLoan }
 import ./meeting { Meeting }
 import ./report { BookReport, MeetingPlan, Standing }
@@ -177,9 +178,9 @@ pub spec fn is_covered(
   today: Date,
 ) -> Bool {
   every meeting in meetings {
-    calendar.covers(holidays, today, meeting.record_date) and every entry in loans {
+    coverage.covers(holidays, today, meeting.record_date) and every entry in loans {
       if belongs(entry, meeting, today) and entry.recalled_on is some(sent) {
-        calendar.covers(holidays, sent, meeting.record_date)
+        coverage.covers(holidays, sent, meeting.record_date)
       }
     }
   }
