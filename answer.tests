@@ -1,10 +1,5 @@
-import ./helpers { after, date }
-import ./model { counted_answer, counted_send_day }
-
-// Monday, January 18 is a holiday.
-fn sample_timetable() -> Timetable {
-  Timetable(Calendar([date("2027-01-18")]), date("2027-01-01"), date("2027-02-15"))
-}
+import ./helpers { after, date, sample_timetable }
+import ./model { counted_answer }
 
 fn answer_for(lead: u64, recalled_on: Str?, record_date: Str, today: Str) -> Text {
   timetable = sample_timetable()
@@ -45,35 +40,6 @@ test "the longest periods are too late, whether or not a recall was sent" {
   expect answer_for(1 << 57, "2027-01-01", "2027-01-20", "2027-01-07") == "too late"
 }
 
-fn send_day_for(deadline: Str, margin: u64, today: Str) -> Text {
-  "{checked_send_day(sample_timetable(), date(deadline), margin, date(today))}"
-}
-
-// A thorough run damages these tests' dates, and nothing tests a `proved require` as it runs.
-fn checked_send_day(timetable: Timetable, deadline: Date, margin: u64, today: Date) -> SendDay {
-  require timetable.first <= today <= deadline, deadline <= timetable.last
-  require timetable.calendar.is_open(deadline.day_number())
-
-  send_day(timetable, deadline, margin, today)
-}
-
-test "a margin is counted back in business days" {
-  expect send_day_for("2027-01-20", 0, "2027-01-14") == "send on 2027-01-20"
-  expect send_day_for("2027-01-20", 1, "2027-01-14") == "send on 2027-01-19"
-  expect send_day_for("2027-01-20", 2, "2027-01-14") == "send on 2027-01-15"
-  expect send_day_for("2027-01-20", 3, "2027-01-14") == "send today"
-}
-
-test "a send day is never in the past" {
-  expect send_day_for("2027-01-20", each(4, 100, u64.max_value()), "2027-01-14") == "send today"
-  expect send_day_for("2027-01-14", each(0, 1), "2027-01-14") == "send today"
-}
-
-test "a send day that has passed waits for a business day" {
-  today = each("2027-01-16", "2027-01-17", "2027-01-18")
-  expect send_day_for("2027-01-20", each(2, u64.max_value()), today) == "send on 2027-01-19"
-}
-
 type Offset = Int where 0 <= it <= 12
 type Period = Int where 0 <= it <= 5
 
@@ -93,18 +59,4 @@ test "an answer agrees with counting forward, however far the timetable reaches"
   timetable = Timetable(Calendar(holidays), first, after(record_date, gaps[4]))
   expect find(timetable, u64(notice + settlement), recalled_on, record_date, today)
     == counted_answer(today, record_date, holidays, notice, settlement, recalled_on)
-}
-
-test "a send day agrees with counting forward, however far the timetable reaches" (
-  gaps: [Offset; 3],
-  holiday_offsets: List<Offset>,
-  margin: Offset,
-) {
-  deadline = after(date("2027-01-11"), each(0..5))
-  today = after(deadline, -gaps[0])
-  holidays = holiday_offsets.map(offset => after(deadline, -1 - offset))
-
-  timetable = Timetable(Calendar(holidays), after(today, -gaps[1]), after(deadline, gaps[2]))
-  expect send_day(timetable, deadline, u64(margin), today)
-    == counted_send_day(today, deadline, holidays, margin)
 }

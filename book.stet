@@ -8,6 +8,7 @@ import ./calendar { Calendar }
 import ./coverage { DateRange, DatesNotCovered }
 import ./deadline { Timetable }
 import ./loan { BookLoan, NoNoticePeriod }
+import ./margin { send_day }
 import ./meeting { Meeting }
 import ./report { BookReport, MeetingPlan, Standing }
 import ./terms { Terms }
@@ -115,7 +116,7 @@ pub fn add_send_days(edit recalls: List<Standing>, margin: u64, calendar: Calend
   last = recalls.last() else return
   timetable = Timetable(calendar, today, last.day(today))
   for edit recall in recalls {
-    recall.send_day = answer.send_day(timetable, recall.day(today), margin, today)
+    recall.send_day = send_day(timetable, recall.day(today), margin, today)
   }
 }
 

@@ -2,6 +2,8 @@
 
 import system { FakeDisk }
 import time { Date }
+import ./calendar { Calendar }
+import ./deadline { Timetable }
 
 with Fs, Disk, FileInfo, FileControl = FakeDisk.new()
 
@@ -25,6 +27,11 @@ pub const meeting_header = "meeting_id,security,record_date"
 
 // As in sample/holidays.csv.
 pub const sample_holidays: List<Text> = ["2027-01-01", "2027-01-18", "2027-02-15"]
+
+// Monday, January 18 is a holiday.
+pub fn sample_timetable() -> Timetable {
+  Timetable(Calendar([date("2027-01-18")]), date("2027-01-01"), date("2027-02-15"))
+}
 
 pub fn notice_periods() -> Map<Text, Size> { Map<Text, Size>.of_pairs([("Ash", 1), ("Elm", 3)]) }
 

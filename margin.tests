@@ -1,6 +1,7 @@
 import system { FakeDisk }
 import ./book_helpers { lines_to_send, listed, report_on, write_book, write_sample_book }
-import ./helpers { change }
+import ./helpers { after, change, date, sample_timetable }
+import ./model { counted_send_day }
 
 with Fs, Disk, FileInfo, FileControl = FakeDisk.new()
 
@@ -62,4 +63,49 @@ test "a loan that's too late for one meeting has a send day for the next" {
   expect listed(report_on("2027-01-13", margin: 5).urgent) == "B too late for M1"
   expect lines_to_send("2027-01-13", 5)
     == ["B, 5000 ACME with Elm: recall by 2027-02-03 for M3, send on 2027-01-27"]
+}
+
+fn send_day_for(deadline: Str, margin: u64, today: Str) -> Text {
+  "{checked_send_day(sample_timetable(), date(deadline), margin, date(today))}"
+}
+
+// A thorough run damages these tests' dates, and nothing tests a `proved require` as it runs.
+fn checked_send_day(timetable: Timetable, deadline: Date, margin: u64, today: Date) -> SendDay {
+  require timetable.first <= today <= deadline, deadline <= timetable.last
+  require timetable.calendar.is_open(deadline.day_number())
+
+  send_day(timetable, deadline, margin, today)
+}
+
+test "a margin is counted back in business days" {
+  expect send_day_for("2027-01-20", 0, "2027-01-14") == "send on 2027-01-20"
+  expect send_day_for("2027-01-20", 1, "2027-01-14") == "send on 2027-01-19"
+  expect send_day_for("2027-01-20", 2, "2027-01-14") == "send on 2027-01-15"
+  expect send_day_for("2027-01-20", 3, "2027-01-14") == "send today"
+}
+
+test "a send day is never in the past" {
+  expect send_day_for("2027-01-20", each(4, 100, u64.max_value()), "2027-01-14") == "send today"
+  expect send_day_for("2027-01-14", each(0, 1), "2027-01-14") == "send today"
+}
+
+test "a send day that has passed waits for a business day" {
+  today = each("2027-01-16", "2027-01-17", "2027-01-18")
+  expect send_day_for("2027-01-20", each(2, u64.max_value()), today) == "send on 2027-01-19"
+}
+
+type Days = Int where 0 <= it <= 12
+
+test "a send day agrees with counting forward, however far the timetable reaches" (
+  gaps: [Days; 3],
+  holiday_offsets: List<Days>,
+  margin: Days,
+) {
+  deadline = after(date("2027-01-11"), each(0..5))
+  today = after(deadline, -gaps[0])
+  holidays = holiday_offsets.map(offset => after(deadline, -1 - offset))
+
+  timetable = Timetable(Calendar(holidays), after(today, -gaps[1]), after(deadline, gaps[2]))
+  expect send_day(timetable, deadline, u64(margin), today)
+    == counted_send_day(today, deadline, holidays, margin)
 }

@@ -2,9 +2,10 @@
 // tries every day as the recall day, so it shares nothing with the countdown that it checks.
 
 import time { Date }
-import ./answer { Answer, SendDay }
+import ./answer { Answer }
 import ./deadline { Deadline }
 import ./loan { BookLoan }
+import ./margin { SendDay }
 import ./meeting { Meeting }
 import ./report { BookReport, MeetingPlan, Standing }
 

@@ -1,12 +1,12 @@
 // The harms that a right deadline rules out, worded without the rule that defines it.
 
 import time { Date }
-import ./answer { SendDay }
 import ./calendar { Calendar }
 import ./contents
 import ./coverage
 import ./deadline { Deadline }
 import ./loan { BookLoan }
+import ./margin { SendDay }
 import ./meeting { Meeting }
 import ./report { BookReport, MeetingPlan, Standing }
 import ./terms { Terms }

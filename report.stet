@@ -3,8 +3,9 @@
 must only panic explicitly
 
 import time { Date }
-import ./answer { Answer, SendDay }
+import ./answer { Answer }
 import ./loan { BookLoan, Name }
+import ./margin { SendDay }
 import ./meeting { Meeting }
 import ./message { printable }
 
