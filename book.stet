@@ -3,13 +3,13 @@
 must only panic explicitly
 
 import time { Date }
-import ./answer
 import ./calendar { Calendar }
 import ./coverage { DateRange, DatesNotCovered }
 import ./deadline { Timetable }
 import ./loan { BookLoan, NoNoticePeriod }
 import ./margin { send_day }
 import ./meeting { Meeting }
+import ./planner { Planner }
 import ./report { BookReport, MeetingPlan, Standing }
 import ./terms { Terms }
 
@@ -147,140 +147,4 @@ fn urgent_of(plans: [MeetingPlan]) -> List<Standing> {
   plans.flat_map(
     each => each.loans.filter(standing => standing.answer is :too_late | :due_today | :overdue)
   )
-}
-
-// What every answer depends on, besides its loan and its meeting.
-type Planner { timetable: Timetable, notice_days: Map<Text, Size>, today: Date }
-
-spec fn Planner.terms(self) -> Terms {
-  Terms { calendar: @timetable.calendar, notice_days: @notice_days, today: @today }
-}
-
-// The loan's borrower has a notice period, and the timetable has every day that its answer needs.
-spec fn Planner.can_answer(self, entry: BookLoan, meeting: Meeting) -> Bool {
-  @notice_days.has(entry.loan.borrower)
-    and @timetable.first <= (entry.recalled_on else @today)
-    and @timetable.first <= @today <= @timetable.last
-    and meeting.record_date <= @timetable.last
-}
-
-spec fn Planner.can_answer_all(self, coming: [Meeting], loans: [BookLoan]) -> Bool {
-  every meeting in coming {
-    every entry in loans {
-      if entry.loan.security == meeting.security { @can_answer(entry, meeting) }
-    }
-  }
-}
-
-fn Planner.plan_meetings(self, coming: [Meeting], loans: [BookLoan]) -> List<MeetingPlan> {
-  proved require @can_answer_all(coming, loans)
-  claim result.map(each => each.meeting) == coming
-  claim every each in result { @terms().is_right_plan(each, loans) }
-  claim every each in result {
-    every standing in each.loans { standing.send_day is none }
-  }
-
-  loans_of = loans.group_by(entry => entry.loan.security)
-  prove every meeting in coming {
-    (loans_of.get(meeting.security) else [])
-      == loans.filter(entry => entry.loan.security == meeting.security)
-  }
-
-  coming.map(meeting => @plan_meeting(meeting, loans_of.get(meeting.security) else []))
-}
-
-fn Planner.plan_meeting(self, meeting: Meeting, loans: [BookLoan]) -> MeetingPlan {
-  proved require every entry in loans { @can_answer(entry, meeting) }
-  claim result.meeting == meeting and result.loans.map(standing => standing.loan) == loans
-  claim every standing in result.loans { @terms().is_right_standing(standing, meeting) }
-  claim every standing in result.loans { standing.send_day is none }
-  claim terms.has_right_totals(result)
-
-  var standings = List<Standing>()
-  var on_their_way: i128 = 0, still_to_recall: i128 = 0, too_late: i128 = 0, overdue: i128 = 0
-  for entry in loans {
-    standing = @standing(entry, meeting)
-    match standing.answer {
-      :on_its_way => on_their_way += entry.loan.shares
-      :due_today | :due_on(_) => still_to_recall += entry.loan.shares
-      :too_late => too_late += entry.loan.shares
-      :overdue => overdue += entry.loan.shares
-    }
-
-    standings.push(standing)
-  }
-
-  MeetingPlan { meeting, loans: standings, on_their_way, still_to_recall, too_late, overdue }
-}
-
-fn Planner.recalls_to_send(self, coming: [Meeting], loans: [BookLoan]) -> List<Standing> {
-  proved require @can_answer_all(coming, loans)
-  claim @terms().are_right_recalls(result, loans, coming)
-  claim every recall in result { recall.send_day is none }
-
-  meetings_of = coming.group_by(meeting => meeting.security)
-  var recalls = List<Standing>()
-  for at, entry in loans {
-    invariant recalls.map(recall => recall.loan)
-      == loans[..at].filter(each => @terms().can_make_any(each, coming))
-    invariant every recall in recalls {
-      @terms().is_right_recall(recall, coming) and recall.send_day is none
-    }
-
-    meetings = meetings_of.get(entry.loan.security) else []
-    prove meetings == coming.filter(meeting => meeting.security == entry.loan.security)
-    proof only_own_meetings_count(@terms(), entry, coming)
-    if @first_recall(entry, meetings) is some(recall) { recalls.push(recall) }
-  }
-
-  recalls.sort_by_int(recall => recall.day(@today).day_number())
-  recalls
-}
-
-// The meetings are in order of record date, and a later one never gives an earlier day.
-fn Planner.first_recall(self, entry: BookLoan, meetings: [Meeting]) -> Standing? {
-  proved require every meeting in meetings {
-    @can_answer(entry, meeting) and meeting.security == entry.loan.security
-  }
-
-  claim (result is not none) == @terms().can_make_any(entry, meetings)
-  claim if result is some(recall) {
-    recall.loan == entry and @terms().is_right_recall(recall, meetings) and recall.send_day is none
-  }
-
-  for at, meeting in meetings {
-    invariant every each in meetings[..at] { not @terms().can_make(entry, each) }
-
-    standing = @standing(entry, meeting)
-    if standing.answer is :due_today | :due_on(_) { return standing }
-  }
-
-  none
-}
-
-fn Planner.standing(self, entry: BookLoan, meeting: Meeting) -> Standing {
-  proved require @can_answer(entry, meeting)
-  claim result.loan == entry and @terms().is_right_standing(result, meeting)
-  claim result.send_day is none
-  claim (result.answer is :due_today | :due_on(_))
-    == (entry.recalled_on is none and @terms().is_in_time(entry, time.epoch_day(@today), meeting))
-
-  lead = u64(@notice_days[entry.loan.borrower] + entry.loan.settlement_days)
-  Standing {
-    loan: entry,
-    meeting_id: meeting.id,
-    answer: answer.find(@timetable, lead, entry.recalled_on, meeting.record_date, @today),
-  }
-}
-
-proof fn only_own_meetings_count(given: Terms, entry: BookLoan, meetings: [Meeting]) {
-  decreases meetings.size
-  claim meetings
-      .filter(meeting => meeting.security == entry.loan.security)
-      .filter(meeting => given.can_make(entry, meeting))
-    == meetings.filter(meeting => given.can_make(entry, meeting))
-
-  if meetings.size > 0 {
-    only_own_meetings_count(given, entry, meetings[..meetings.size - 1])
-  }
 }
