@@ -3,6 +3,7 @@
 must only panic explicitly
 
 import time { Date }
+import ./agenda { Agenda }
 import ./calendar { Calendar }
 import ./coverage { DateRange, DatesNotCovered }
 import ./deadline { Timetable }
@@ -10,141 +11,88 @@ import ./loan { BookLoan, NoNoticePeriod }
 import ./margin { send_day }
 import ./meeting { Meeting }
 import ./planner { Planner }
-import ./report { BookReport, MeetingPlan, Standing }
+import ./report { BookReport, Standing }
 import ./terms { Terms }
 
-pub fn check_coverage(
-  file: Str,
-  holidays: [Date],
-  loans: [BookLoan],
-  meetings: [Meeting],
-  today: Date,
-) fails DatesNotCovered {
-  claim succeeds == terms.is_covered(holidays, loans, meetings, today)
-
-  days = days_needed(loans, meetings, today) else return
-  coverage.check(file, holidays, days.first, days.last)
-}
-
-// The days that the calendar has to cover, or none if no meeting is coming.
-fn days_needed(loans: [BookLoan], meetings: [Meeting], today: Date) -> DateRange? {
-  claim terminates
-  claim if result is some(days) {
-    terms.are_needed(days, loans, meetings, today)
-  } else {
-    every meeting in meetings { meeting.record_date < today }
-  }
-
-  coming = meetings.filter(meeting => meeting.is_coming(today))
-  last = try coming.map(meeting => meeting.record_date).max()
-
-  securities = coming_securities(meetings, today)
-  var first = today
-  for at, entry in loans {
-    invariant first <= today
-    invariant every each in loans[..at] {
-      if terms.has_meeting(each, meetings, today) and each.recalled_on is some(sent) {
-        first <= sent
-      }
-    }
-
-    invariant first == today or any each in loans {
-      terms.has_meeting(each, meetings, today) and each.recalled_on == first
-    }
-
-    if entry.recalled_on is some(sent) and sent < first and securities.has(entry.loan.security) {
-      first = sent
-    }
-  }
-
-  DateRange { first, last }
-}
-
+// Plans the book from what its files held. `holiday_file` is only for naming in an error.
 pub fn plan(
   loans: [BookLoan],
   meetings: [Meeting],
-  calendar: Calendar,
+  holidays: [Date],
+  holiday_file: Str,
   notice_days: Map<Text, Size>,
   today: Date,
-) -> BookReport fails NoNoticePeriod {
+  margin: u64?,
+) -> BookReport fails DatesNotCovered | NoNoticePeriod {
+  spec given = Terms { calendar: Calendar(holidays), notice_days, today }
   claim terminates
-  claim fails == loans.any(entry => not notice_days.has(entry.loan.borrower))
-  claim if succeeds {
-    Terms { calendar, notice_days, today }.is_right(result, loans, meetings)
+  claim fails
+    == (not terms.is_covered(holidays, loans, meetings, today)
+      or loans.any(entry => not notice_days.has(entry.loan.borrower)))
+  claim if succeeds { given.is_right(result, loans, meetings) }
+  claim if succeeds and not terms.has_near_miss(loans, meetings, today) {
+    terms.has_alike_loans(result, loans)
+  } by {
+    terms.alike_loans_are_planned(given, result, loans, meetings)
   }
 
-  claim if succeeds { terms.has_no_send_days(result) }
+  claim if succeeds {
+    any Planner.report returned plain {
+      terms.has_no_send_days(plain) and given.adds_send_days(result, plain, margin)
+    }
+  }
 
+  agenda = Agenda(meetings, today)
+  days = covered_days(agenda, loans, holidays, holiday_file)
   if loans.first_where(entry => not notice_days.has(entry.loan.borrower)) is some(entry) {
     fail NoNoticePeriod { borrower: entry.loan.borrower, loan_id: entry.loan.id }
   }
 
-  passed = meetings.filter(meeting => not meeting.is_coming(today))
-  days = days_needed(loans, meetings, today)
-    else return BookReport { meetings: [], urgent: [], to_send: [], no_meeting: loans, passed }
-
-  planner = Planner { timetable: Timetable(calendar, days.first, days.last), notice_days, today }
-
-  coming = coming_in_order(meetings, today)
-  plans = planner.plan_meetings(coming, loans)
-  securities = coming_securities(meetings, today)
-
-  BookReport {
-    urgent: urgent_of(plans),
-    meetings: plans,
-    to_send: planner.recalls_to_send(coming, loans),
-    no_meeting: loans.filter(entry => not securities.has(entry.loan.security)),
-    passed,
+  timetable = Timetable(Calendar(holidays), days.first, days.last)
+  planner = Planner { timetable, notice_days, today }
+  var report = planner.report(agenda, loans)
+  if margin is some(count) {
+    spec plain = report
+    proof terms.recalls_are_due_on_open_days(given, plain, loans, meetings)
+    add_send_days(edit report.to_send, count, planner.timetable, today)
+    proof terms.send_days_keep_it_right(given, report, plain, count, loans, meetings)
   }
+
+  report
 }
 
-// Gives a send day to each of a report's recalls to send, which are in order of deadline.
-pub fn add_send_days(edit recalls: List<Standing>, margin: u64, calendar: Calendar, today: Date) {
+// The days that the timetable has to have. With no coming meeting that's just today, which the
+// calendar needn't cover, since no answer rests on it.
+fn covered_days(agenda: Agenda, loans: [BookLoan], holidays: [Date], holiday_file: Str) -> DateRange
+    fails DatesNotCovered {
+  claim succeeds == terms.is_covered(holidays, loans, agenda.meetings, agenda.today)
+  claim if succeeds { agenda.coming.is_empty() or agenda.needs(result, loans) }
+
+  days = agenda.days_needed(loans) else return DateRange { first: agenda.today, last: agenda.today }
+  coverage.check(holiday_file, holidays, days.first, days.last)
+  days
+}
+
+fn add_send_days(edit recalls: List<Standing>, margin: u64, timetable: Timetable, today: Date) {
   proved require every recall in recalls {
-    recall.day(today) >= today and calendar.is_business_day(time.epoch_day(recall.day(today)))
+    timetable.first <= today <= recall.day(today)
+      and recall.day(today) <= timetable.last
+      and timetable.calendar.is_business_day(time.epoch_day(recall.day(today)))
   }
 
-  proved require recalls.sorted((a, b) => a.day(today) < b.day(today))
-  claim terminates
   claim recalls.size == (old recalls).size
   claim every i, recall in recalls {
     recall == Standing { ..(old recalls)[i], send_day: recall.send_day }
       and recall.send_day is some(day)
-      and day.is_right(calendar, margin, time.epoch_day(today), time.epoch_day(recall.day(today)))
+      and day.is_right(
+        timetable.calendar,
+        margin,
+        time.epoch_day(today),
+        time.epoch_day(recall.day(today)),
+      )
   }
 
-  last = recalls.last() else return
-  timetable = Timetable(calendar, today, last.day(today))
   for edit recall in recalls {
     recall.send_day = send_day(timetable, recall.day(today), margin, today)
   }
-}
-
-fn coming_securities(meetings: [Meeting], today: Date) -> Set<Text> {
-  claim every entry: BookLoan {
-    result.has(entry.loan.security) == terms.has_meeting(entry, meetings, today)
-  }
-
-  Set.of(meetings.filter(meeting => meeting.is_coming(today)).map(meeting => meeting.security))
-}
-
-fn coming_in_order(meetings: [Meeting], today: Date) -> List<Meeting> {
-  claim terms.is_in_order(result, meetings.filter(meeting => meeting.record_date >= today))
-  claim every meeting in result { meeting.record_date >= today and meetings.has(meeting) }
-  claim every meeting in meetings {
-    if meeting.record_date >= today { result.has(meeting) }
-  }
-
-  meetings.filter(meeting => meeting.is_coming(today)).sorted_by(meeting => meeting.record_date)
-}
-
-fn urgent_of(plans: [MeetingPlan]) -> List<Standing> {
-  claim result == plans.flat_map(each => terms.urgent_loans(each))
-  claim every standing in result {
-    any each in plans { each.loans.has(standing) }
-  }
-
-  plans.flat_map(
-    each => each.loans.filter(standing => standing.answer is :too_late | :due_today | :overdue)
-  )
 }

@@ -3,11 +3,12 @@
 must only panic explicitly
 
 import time { Date }
+import ./agenda { Agenda }
 import ./answer
 import ./deadline { Timetable }
 import ./loan { BookLoan }
 import ./meeting { Meeting }
-import ./report { MeetingPlan, Standing }
+import ./report { BookReport, MeetingPlan, Standing }
 import ./terms { Terms }
 
 // What every answer depends on, besides its loan and its meeting.
@@ -33,7 +34,39 @@ pub spec fn Planner.can_answer_all(self, coming: [Meeting], loans: [BookLoan]) -
   }
 }
 
-pub fn Planner.plan_meetings(self, coming: [Meeting], loans: [BookLoan]) -> List<MeetingPlan> {
+// The whole report, without send days.
+pub fn Planner.report(self, agenda: Agenda, loans: [BookLoan]) -> BookReport {
+  proved require agenda.today == @today and @can_answer_all(agenda.coming, loans)
+  claim @terms().is_right(result, loans, agenda.meetings)
+  claim terms.has_no_send_days(result)
+
+  passed = agenda.passed()
+  if agenda.coming.is_empty() {
+    return BookReport { meetings: [], urgent: [], to_send: [], no_meeting: loans, passed }
+  }
+
+  plans = @plan_meetings(agenda.coming, loans)
+  BookReport {
+    urgent: urgent_of(plans),
+    meetings: plans,
+    to_send: @recalls_to_send(agenda.coming, loans),
+    no_meeting: loans.filter(entry => not agenda.has_meeting(entry)),
+    passed,
+  }
+}
+
+fn urgent_of(plans: [MeetingPlan]) -> List<Standing> {
+  claim result == plans.flat_map(each => terms.urgent_loans(each))
+  claim every standing in result {
+    any each in plans { each.loans.has(standing) }
+  }
+
+  plans.flat_map(
+    each => each.loans.filter(standing => standing.answer is :too_late | :due_today | :overdue)
+  )
+}
+
+fn Planner.plan_meetings(self, coming: [Meeting], loans: [BookLoan]) -> List<MeetingPlan> {
   proved require @can_answer_all(coming, loans)
   claim result.map(each => each.meeting) == coming
   claim every each in result { @terms().is_right_plan(each, loans) }
@@ -74,7 +107,7 @@ fn Planner.plan_meeting(self, meeting: Meeting, loans: [BookLoan]) -> MeetingPla
   MeetingPlan { meeting, loans: standings, on_their_way, still_to_recall, too_late, overdue }
 }
 
-pub fn Planner.recalls_to_send(self, coming: [Meeting], loans: [BookLoan]) -> List<Standing> {
+fn Planner.recalls_to_send(self, coming: [Meeting], loans: [BookLoan]) -> List<Standing> {
   proved require @can_answer_all(coming, loans)
   claim @terms().are_right_recalls(result, loans, coming)
   claim every recall in result { recall.send_day is none }

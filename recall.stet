@@ -10,6 +10,7 @@ import ./calendar { Calendar }
 import ./coverage { DatesNotCovered }
 import ./input { Malformed, Unreadable }
 import ./loan { BookLoan, Loan, NoNoticePeriod }
+import ./planner { Planner }
 import ./report { BookReport }
 import ./schedule { Report }
 import ./spelling { Spellings }
@@ -124,7 +125,7 @@ export fn plan_book(
   // A margin adds the send days to a report that was planned without it, and changes nothing else.
   claim if succeeds {
     any input.read_holidays returned holidays {
-      any book.plan returned plain {
+      any Planner.report returned plain {
         terms.has_no_send_days(plain)
           and Terms { calendar: Calendar(holidays), notice_days, today }.adds_send_days(
             result, plain, margin,
@@ -165,18 +166,7 @@ export fn plan_book(
     loans.append(input.read_book_loans(file, today, spellings))
   }
 
-  book.check_coverage(holiday_file, holidays, loans, meetings, today)
-  var report = book.plan(loans, meetings, Calendar(holidays), notice_days, today)
-  spec given = Terms { calendar: Calendar(holidays), notice_days, today }
-  proof terms.alike_loans_are_planned(given, report, loans, meetings)
-  if margin is some(days) {
-    spec plain = report
-    proof terms.recalls_are_due_on_open_days(given, plain, loans, meetings)
-    book.add_send_days(edit report.to_send, days, Calendar(holidays), today)
-    proof terms.send_days_keep_it_right(given, report, plain, days, loans, meetings)
-  }
-
-  report
+  book.plan(loans, meetings, holidays, holiday_file, notice_days, today, margin)
 }
 
 // The loans of every file that `plan_book` has read, in order.

@@ -3,7 +3,7 @@
 
 import time { Date }
 import ./calendar { Calendar }
-import ./coverage { DateRange }
+import ./coverage
 import ./loan { BookLoan }
 import ./meeting { Meeting }
 import ./report { BookReport, MeetingPlan, Standing }
@@ -50,6 +50,15 @@ pub spec fn folded(security: [u8]) -> List<Int> {
   utf8_chars(security)
     .filter(n => not is_blank_char(n))
     .map(n => if 'A' <= n <= 'Z' { n + 32 } else { n })
+}
+
+// Some loan's security is nearly that of a coming meeting.
+pub spec fn has_near_miss(loans: [BookLoan], meetings: [Meeting], today: Date) -> Bool {
+  any entry in loans {
+    any meeting in meetings {
+      meeting.record_date >= today and is_near_miss(entry.loan.security, meeting.security)
+    }
+  }
 }
 
 // Each loan is under every meeting of the report whose security is like its own.
@@ -186,27 +195,6 @@ pub spec fn is_covered(
   }
 }
 
-// These are the days from today, or from the earliest recall for a coming meeting, to the latest
-// record date.
-pub spec fn are_needed(
-  days: DateRange,
-  loans: [BookLoan],
-  meetings: [Meeting],
-  today: Date,
-) -> Bool {
-  days.first <= today <= days.last
-    and (every meeting in meetings { meeting.record_date <= days.last })
-    and (any meeting in meetings { meeting.record_date == days.last })
-    and (every entry in loans {
-      if has_meeting(entry, meetings, today) and entry.recalled_on is some(sent) {
-        days.first <= sent
-      }
-    })
-    and (days.first == today or any entry in loans {
-      has_meeting(entry, meetings, today) and entry.recalled_on == days.first
-    })
-}
-
 // A right report's recalls are each due on a business day from today on.
 pub proof fn recalls_are_due_on_open_days(
   given: Terms,
@@ -265,11 +253,7 @@ pub proof fn alike_loans_are_planned(
   meetings: [Meeting],
 ) {
   require given.is_right(report, loans, meetings)
-  require every entry in loans {
-    every meeting in meetings {
-      meeting.record_date < given.today or not is_near_miss(entry.loan.security, meeting.security)
-    }
-  }
+  require not has_near_miss(loans, meetings, given.today)
 
   claim has_alike_loans(report, loans)
 
