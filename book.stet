@@ -7,6 +7,7 @@ import ./agenda { Agenda }
 import ./calendar { Calendar }
 import ./coverage { DateRange, DatesNotCovered }
 import ./deadline { Timetable }
+import ./lemmas
 import ./loan { BookLoan, NoNoticePeriod }
 import ./margin { send_day }
 import ./meeting { Meeting }
@@ -33,7 +34,7 @@ pub fn plan(
   claim if succeeds and not terms.has_near_miss(loans, meetings, today) {
     terms.has_alike_loans(result, loans)
   } by {
-    terms.alike_loans_are_planned(given, result, loans, meetings)
+    lemmas.alike_loans_are_planned(given, result, loans, meetings)
   }
 
   claim if succeeds {
@@ -53,9 +54,9 @@ pub fn plan(
   var report = planner.report(agenda, loans)
   if margin is some(count) {
     spec plain = report
-    proof terms.recalls_are_due_on_open_days(given, plain, loans, meetings)
+    proof lemmas.recalls_are_due_on_open_days(given, plain, loans, meetings)
     add_send_days(edit report.to_send, count, planner.timetable, today)
-    proof terms.send_days_keep_it_right(given, report, plain, count, loans, meetings)
+    proof lemmas.send_days_keep_it_right(given, report, plain, count, loans, meetings)
   }
 
   report

@@ -27,6 +27,11 @@ pub spec fn Calendar.is_business_day(self, day: Int) -> Bool {
   not is_weekend(day) and not @is_holiday(day)
 }
 
+// How many there are from `from` on that are before `to`.
+pub spec fn Calendar.business_days(self, from: Int, to: Int) -> Int {
+  range_list(from, to).count(day => @is_business_day(day))
+}
+
 // The code's own test for a business day.
 pub fn Calendar.is_open(self, day: DayNumber) -> Bool {
   claim result == @is_business_day(day)

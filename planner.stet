@@ -6,6 +6,7 @@ import time { Date }
 import ./agenda { Agenda }
 import ./answer
 import ./deadline { Timetable }
+import ./lemmas
 import ./loan { BookLoan }
 import ./meeting { Meeting }
 import ./report { BookReport, MeetingPlan, Standing }
@@ -123,7 +124,7 @@ fn Planner.recalls_to_send(self, coming: [Meeting], loans: [BookLoan]) -> List<S
 
     meetings = meetings_of.get(entry.loan.security) else []
     prove meetings == coming.filter(meeting => meeting.security == entry.loan.security)
-    proof only_own_meetings_count(@terms(), entry, coming)
+    proof lemmas.only_own_meetings_count(@terms(), entry, coming)
     if @first_recall(entry, meetings) is some(recall) { recalls.push(recall) }
   }
 
@@ -164,17 +165,5 @@ fn Planner.standing(self, entry: BookLoan, meeting: Meeting) -> Standing {
     loan: entry,
     meeting_id: meeting.id,
     answer: answer.find(@timetable, lead, entry.recalled_on, meeting.record_date, @today),
-  }
-}
-
-proof fn only_own_meetings_count(given: Terms, entry: BookLoan, meetings: [Meeting]) {
-  decreases meetings.size
-  claim meetings
-      .filter(meeting => meeting.security == entry.loan.security)
-      .filter(meeting => given.can_make(entry, meeting))
-    == meetings.filter(meeting => given.can_make(entry, meeting))
-
-  if meetings.size > 0 {
-    only_own_meetings_count(given, entry, meetings[..meetings.size - 1])
   }
 }

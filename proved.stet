@@ -1,15 +1,33 @@
-// The harms that a right deadline rules out, worded without the rule that defines it.
+// The promises to the fund: the harms that a right calendar, deadline, report or send day rules
+// out, worded without the rules that define them. The calls in recall.stet claim that their answers
+// are right. The steps that these proofs share are in lemmas.stet.
 
 import time { Date }
 import ./calendar { Calendar }
 import ./contents
 import ./coverage
 import ./deadline { Deadline }
+import ./lemmas
 import ./loan { BookLoan }
 import ./margin { SendDay }
 import ./meeting { Meeting }
 import ./report { BookReport, MeetingPlan, Standing }
 import ./terms { Terms }
+
+// A date that's in the calendar file, on whatever row, is never a business day.
+pub proof fn listed_holiday_is_closed(text: Str, holidays: [Date], row: Size, date: Date) {
+  require contents.has_holidays(text, holidays), row < contents.records(text).size
+  require contents.cell(contents.header(text), contents.records(text)[row], "date")
+    == time.date_text(date)
+
+  claim if Calendar(holidays) returns calendar {
+    not calendar.is_business_day(time.epoch_day(date))
+  }
+
+  // That row's holiday is written the same way as `date`, and no two dates are.
+  prove time.date_text(holidays[row]) == time.date_text(date)
+  prove holidays[row] == date by { time.date_texts_sort_by_date(holidays[row], date) }
+}
 
 // A date that the fund is given is never in the past, on a weekend or on a holiday.
 pub proof fn date_can_be_used(
@@ -24,6 +42,22 @@ pub proof fn date_can_be_used(
 
   claim today < date <= record_date
   claim date.weekday() <= 5 and not holidays.has(date)
+}
+
+// The borrower is never short of time. A recall counts as settling in time exactly when the days
+// from it to the record date hold a business day to send it on, and `lead` more.
+pub proof fn borrower_has_every_day(calendar: Calendar, day: Int, lead: u64, record_day: Int) {
+  decreases max(record_day + 1 - day, 0)
+
+  claim calendar.settles_in_time(day, lead, record_day)
+    == (range_list(day, record_day + 1).count(each => calendar.is_business_day(each)) > lead)
+
+  if day <= record_day {
+    borrower_has_every_day(calendar, day + 1, lead, record_day)
+    if lead > 0 {
+      borrower_has_every_day(calendar, day + 1, lead - 1, record_day)
+    }
+  }
 }
 
 // A holiday before the calendar's first date or after its last can't cost a vote. So long as the
@@ -54,53 +88,112 @@ pub proof fn holidays_beyond_the_calendar_are_harmless(
     }
   } by {
     if day >= from {
-      other_days_are_ignored(market, Calendar(holidays), day, lead, to)
+      lemmas.other_days_are_ignored(market, Calendar(holidays), day, lead, to)
     }
   }
 }
 
-// Only the days from a recall to the record date decide whether it settles in time.
-proof fn other_days_are_ignored(a: Calendar, b: Calendar, day: Int, lead: Int, record_day: Int) {
-  require every each in day..record_day + 1 { a.is_holiday(each) == b.is_holiday(each) }
-  decreases max(record_day + 1 - day, 0)
+// A loan is listed as having no meeting exactly when it isn't under one.
+pub proof fn no_loan_is_left_out(
+  given: Terms,
+  report: BookReport,
+  loans: [BookLoan],
+  meetings: [Meeting],
+  entry: BookLoan,
+) {
+  require given.is_right(report, loans, meetings), loans.has(entry)
 
-  claim a.settles_in_time(day, lead, record_day) == b.settles_in_time(day, lead, record_day)
+  claim report.no_meeting.has(entry)
+    != any plan in report.meetings { plan.loans.map(standing => standing.loan).has(entry) }
 
-  if day <= record_day {
-    other_days_are_ignored(a, b, day + 1, lead, record_day)
-    other_days_are_ignored(a, b, day + 1, lead - 1, record_day)
+  lemmas.coming_meetings_are_planned(given, report, loans, meetings)
+  prove every plan in report.meetings {
+    plan.loans.map(standing => standing.loan).has(entry)
+      == terms.belongs(entry, plan.meeting, given.today)
   }
+
+  prove report.no_meeting.has(entry) != terms.has_meeting(entry, meetings, given.today)
 }
 
-// The borrower is never short of time. A recall counts as settling in time exactly when the days
-// from it to the record date hold a business day to send it on, and `lead` more.
-pub proof fn borrower_has_every_day(calendar: Calendar, day: Int, lead: u64, record_day: Int) {
-  decreases max(record_day + 1 - day, 0)
+// No share is lost or counted twice.
+pub proof fn totals_add_up(
+  given: Terms,
+  report: BookReport,
+  loans: [BookLoan],
+  meetings: [Meeting],
+  plan: MeetingPlan,
+) {
+  require given.is_right(report, loans, meetings), report.meetings.has(plan)
 
-  claim calendar.settles_in_time(day, lead, record_day)
-    == (range_list(day, record_day + 1).count(each => calendar.is_business_day(each)) > lead)
+  claim plan.on_their_way + plan.still_to_recall + plan.too_late + plan.overdue
+    == loans
+      .filter(entry => entry.loan.security == plan.meeting.security)
+      .sum(entry => entry.loan.shares)
 
-  if day <= record_day {
-    borrower_has_every_day(calendar, day + 1, lead, record_day)
-    if lead > 0 {
-      borrower_has_every_day(calendar, day + 1, lead - 1, record_day)
+  prove given.is_right_plan(plan, loans)
+  prove plan.loans.sum(standing => standing.loan.loan.shares)
+    == plan.loans.map(standing => standing.loan).sum(entry => entry.loan.shares)
+}
+
+// A loan is only on its way if a recall was sent that settles between today and the record date.
+pub proof fn loan_on_its_way_arrives(given: Terms, standing: Standing, meeting: Meeting) {
+  require given.is_right_standing(standing, meeting)
+
+  spec (entry, yesterday) = (standing.loan, time.epoch_day(given.today) - 1)
+  spec lead = given.notice_days[entry.loan.borrower] + entry.loan.settlement_days
+
+  claim (standing.answer is :on_its_way)
+    == (entry.recalled_on is some(sent)
+      and given.is_in_time(entry, time.epoch_day(sent), meeting)
+      and not given.calendar.settles_in_time(time.epoch_day(sent), lead, yesterday))
+}
+
+// A loan whose recall has had all of its business days before today never passes for on its way,
+// and is urgent at each of its meetings.
+pub proof fn late_return_is_chased(
+  given: Terms,
+  report: BookReport,
+  loans: [BookLoan],
+  meetings: [Meeting],
+  entry: BookLoan,
+  sent: Date,
+  notice: Size,
+) {
+  spec (sent_day, today) = (time.epoch_day(sent), time.epoch_day(given.today))
+  spec lead = notice + entry.loan.settlement_days
+
+  require given.is_right(report, loans, meetings), loans.has(entry)
+  require entry.recalled_on == sent, given.notice_days.get(entry.loan.borrower) == notice
+  require given.calendar.business_days(sent_day, today) > lead
+
+  claim every plan in report.meetings {
+    every each in plan.loans {
+      if each.loan == entry { each.answer is not :on_its_way }
     }
   }
-}
 
-// A date that's in the calendar file, on whatever row, is never a business day.
-pub proof fn listed_holiday_is_closed(text: Str, holidays: [Date], row: Size, date: Date) {
-  require contents.has_holidays(text, holidays), row < contents.records(text).size
-  require contents.cell(contents.header(text), contents.records(text)[row], "date")
-    == time.date_text(date)
-
-  claim if Calendar(holidays) returns calendar {
-    not calendar.is_business_day(time.epoch_day(date))
+  claim every meeting in meetings {
+    if terms.belongs(entry, meeting, given.today) {
+      any each in report.urgent { each.loan == entry and each.meeting_id == meeting.id }
+    }
   }
 
-  // That row's holiday is written the same way as `date`, and no two dates are.
-  prove time.date_text(holidays[row]) == time.date_text(date)
-  prove holidays[row] == date by { time.date_texts_sort_by_date(holidays[row], date) }
+  borrower_has_every_day(given.calendar, sent_day, u64(lead), today - 1)
+  prove every plan in report.meetings {
+    if entry.loan.security == plan.meeting.security {
+      any each in report.urgent { each.loan == entry and each.meeting_id == plan.meeting.id }
+    }
+  } by {
+    if entry.loan.security == plan.meeting.security {
+      prove given.is_right_plan(plan, loans)
+      prove plan.loans.map(each => each.loan).has(entry)
+      prove any each in plan.loans {
+        each.loan == entry and each.answer is :overdue and each.meeting_id == plan.meeting.id
+      }
+
+      lemmas.overdue_is_urgent(report.meetings, plan)
+    }
+  }
 }
 
 // A listed recall that's sent on its deadline has the shares back for every meeting that they could
@@ -139,8 +232,8 @@ pub proof fn listed_recall_loses_no_vote(
   spec coming = report.meetings.map(plan => plan.meeting)
   spec open = coming.filter(each => given.can_make(entry, each))
   spec first = open[0]
-  terms.due_day_is_the_last(given, recall, first)
-  coming_meetings_are_planned(given, report, loans, meetings)
+  lemmas.due_day_is_the_last(given, recall, first)
+  lemmas.coming_meetings_are_planned(given, report, loans, meetings)
   prove every meeting in open { first.record_date <= meeting.record_date }
   prove every meeting in meetings {
     every other: Int {
@@ -154,9 +247,9 @@ pub proof fn listed_recall_loses_no_vote(
     spec lead = given.notice_days[entry.loan.borrower] + entry.loan.settlement_days
     spec (first_day, record_day) =
       (time.epoch_day(first.record_date), time.epoch_day(meeting.record_date))
-    more_time_is_harmless(given.calendar, other, lead, record_day, today, record_day)
+    lemmas.more_time_is_harmless(given.calendar, other, lead, record_day, today, record_day)
     prove given.can_make(entry, meeting)
-    more_time_is_harmless(given.calendar, day, lead, first_day, day, record_day)
+    lemmas.more_time_is_harmless(given.calendar, day, lead, first_day, day, record_day)
   }
 }
 
@@ -182,7 +275,7 @@ pub proof fn send_day_loses_no_vote(
   if given.is_in_time(recall.loan, deadline, meeting) {
     spec lead = given.notice_days[recall.loan.loan.borrower] + recall.loan.loan.settlement_days
     spec record_day = time.epoch_day(meeting.record_date)
-    more_time_is_harmless(given.calendar, deadline, lead, record_day, day, record_day)
+    lemmas.more_time_is_harmless(given.calendar, deadline, lead, record_day, day, record_day)
   }
 }
 
@@ -198,159 +291,9 @@ pub proof fn send_day_leaves_the_margin(
 
   spec day = send_day.day(today)
 
-  claim business_days(calendar, day, deadline)
-    == min(margin, business_days(calendar, today, deadline))
+  claim calendar.business_days(day, deadline)
+    == min(margin, calendar.business_days(today, deadline))
 
   borrower_has_every_day(calendar, day, margin, deadline)
   borrower_has_every_day(calendar, day + 1, margin, deadline)
-}
-
-// Those from `from` on that are before `to`.
-spec fn business_days(calendar: Calendar, from: Int, to: Int) -> Int {
-  range_list(from, to).count(day => calendar.is_business_day(day))
-}
-
-proof fn coming_meetings_are_planned(
-  given: Terms,
-  report: BookReport,
-  loans: [BookLoan],
-  meetings: [Meeting],
-) {
-  require given.is_right(report, loans, meetings)
-
-  spec coming = report.meetings.map(plan => plan.meeting)
-
-  claim every meeting in meetings {
-    if meeting.record_date >= given.today { coming.has(meeting) }
-  }
-
-  claim every meeting in coming { meetings.has(meeting) and meeting.record_date >= given.today }
-}
-
-// Sending a recall sooner, or having a later record date, never makes it late.
-proof fn more_time_is_harmless(
-  calendar: Calendar,
-  day: Int,
-  lead: Int,
-  record_day: Int,
-  sooner: Int,
-  later: Int,
-) {
-  require calendar.settles_in_time(day, lead, record_day)
-  require sooner <= day, later >= record_day, lead >= 0
-
-  claim calendar.settles_in_time(sooner, lead, later)
-}
-
-// No share is lost or counted twice.
-pub proof fn totals_add_up(
-  given: Terms,
-  report: BookReport,
-  loans: [BookLoan],
-  meetings: [Meeting],
-  plan: MeetingPlan,
-) {
-  require given.is_right(report, loans, meetings), report.meetings.has(plan)
-
-  claim plan.on_their_way + plan.still_to_recall + plan.too_late + plan.overdue
-    == loans
-      .filter(entry => entry.loan.security == plan.meeting.security)
-      .sum(entry => entry.loan.shares)
-
-  prove given.is_right_plan(plan, loans)
-  prove plan.loans.sum(standing => standing.loan.loan.shares)
-    == plan.loans.map(standing => standing.loan).sum(entry => entry.loan.shares)
-}
-
-// A loan is listed as having no meeting exactly when it isn't under one.
-pub proof fn no_loan_is_left_out(
-  given: Terms,
-  report: BookReport,
-  loans: [BookLoan],
-  meetings: [Meeting],
-  entry: BookLoan,
-) {
-  require given.is_right(report, loans, meetings), loans.has(entry)
-
-  claim report.no_meeting.has(entry)
-    != any plan in report.meetings { plan.loans.map(standing => standing.loan).has(entry) }
-
-  coming_meetings_are_planned(given, report, loans, meetings)
-  prove every plan in report.meetings {
-    plan.loans.map(standing => standing.loan).has(entry)
-      == terms.belongs(entry, plan.meeting, given.today)
-  }
-
-  prove report.no_meeting.has(entry) != terms.has_meeting(entry, meetings, given.today)
-}
-
-// A loan is only on its way if a recall was sent that settles between today and the record date.
-pub proof fn loan_on_its_way_arrives(given: Terms, standing: Standing, meeting: Meeting) {
-  require given.is_right_standing(standing, meeting)
-
-  spec (entry, yesterday) = (standing.loan, time.epoch_day(given.today) - 1)
-  spec lead = given.notice_days[entry.loan.borrower] + entry.loan.settlement_days
-
-  claim (standing.answer is :on_its_way)
-    == (entry.recalled_on is some(sent)
-      and given.is_in_time(entry, time.epoch_day(sent), meeting)
-      and not given.calendar.settles_in_time(time.epoch_day(sent), lead, yesterday))
-}
-
-// A loan whose recall has had all of its business days before today never passes for on its way,
-// and is urgent at each of its meetings.
-pub proof fn late_return_is_chased(
-  given: Terms,
-  report: BookReport,
-  loans: [BookLoan],
-  meetings: [Meeting],
-  entry: BookLoan,
-  sent: Date,
-  notice: Size,
-) {
-  spec (sent_day, today) = (time.epoch_day(sent), time.epoch_day(given.today))
-  spec lead = notice + entry.loan.settlement_days
-
-  require given.is_right(report, loans, meetings), loans.has(entry)
-  require entry.recalled_on == sent, given.notice_days.get(entry.loan.borrower) == notice
-  require business_days(given.calendar, sent_day, today) > lead
-
-  claim every plan in report.meetings {
-    every each in plan.loans {
-      if each.loan == entry { each.answer is not :on_its_way }
-    }
-  }
-
-  claim every meeting in meetings {
-    if terms.belongs(entry, meeting, given.today) {
-      any each in report.urgent { each.loan == entry and each.meeting_id == meeting.id }
-    }
-  }
-
-  borrower_has_every_day(given.calendar, sent_day, u64(lead), today - 1)
-  prove every plan in report.meetings {
-    if entry.loan.security == plan.meeting.security {
-      any each in report.urgent { each.loan == entry and each.meeting_id == plan.meeting.id }
-    }
-  } by {
-    if entry.loan.security == plan.meeting.security {
-      prove given.is_right_plan(plan, loans)
-      prove plan.loans.map(each => each.loan).has(entry)
-      prove any each in plan.loans {
-        each.loan == entry and each.answer is :overdue and each.meeting_id == plan.meeting.id
-      }
-
-      overdue_is_urgent(report.meetings, plan)
-    }
-  }
-}
-
-proof fn overdue_is_urgent(plans: [MeetingPlan], plan: MeetingPlan) {
-  require plans.has(plan)
-
-  claim every standing in plan.loans {
-    if standing.answer is :overdue {
-      plans.flat_map(each => terms.urgent_loans(each)).has(standing)
-    }
-  }
 }

@@ -194,69 +194,3 @@ pub spec fn is_covered(
     }
   }
 }
-
-// A right report's recalls are each due on a business day from today on.
-pub proof fn recalls_are_due_on_open_days(
-  given: Terms,
-  report: BookReport,
-  loans: [BookLoan],
-  meetings: [Meeting],
-) {
-  require given.is_right(report, loans, meetings)
-
-  claim every recall in report.to_send {
-    given.day_of(recall) >= time.epoch_day(given.today)
-      and given.calendar.is_business_day(given.day_of(recall))
-  } by {
-    spec coming = report.meetings.map(plan => plan.meeting)
-    due_day_is_the_last(given, recall, coming.filter(each => given.can_make(recall.loan, each))[0])
-  }
-}
-
-pub proof fn due_day_is_the_last(given: Terms, recall: Standing, meeting: Meeting) {
-  require given.is_right_standing(recall, meeting), given.can_make(recall.loan, meeting)
-
-  spec day = given.day_of(recall)
-
-  claim recall.answer is :due_today | :due_on(_)
-  claim day >= time.epoch_day(given.today) and given.calendar.is_business_day(day)
-  claim given.is_in_time(recall.loan, day, meeting)
-  claim not given.is_in_time(recall.loan, day + 1, meeting)
-}
-
-// Send days leave a right report right.
-pub proof fn send_days_keep_it_right(
-  given: Terms,
-  report: BookReport,
-  plain: BookReport,
-  margin: u64,
-  loans: [BookLoan],
-  meetings: [Meeting],
-) {
-  require given.is_right(plain, loans, meetings), given.adds_send_days(report, plain, margin)
-
-  claim given.is_right(report, loans, meetings)
-
-  spec coming = plain.meetings.map(plan => plan.meeting)
-  prove report.to_send.map(recall => recall.loan) == plain.to_send.map(recall => recall.loan)
-  prove every i, recall in report.to_send {
-    given.is_right_recall(recall, coming) and given.day_of(recall) == given.day_of(plain.to_send[i])
-  }
-}
-
-// If no loan is a near miss of a coming meeting, a right report has each under all that are like
-// it.
-pub proof fn alike_loans_are_planned(
-  given: Terms,
-  report: BookReport,
-  loans: [BookLoan],
-  meetings: [Meeting],
-) {
-  require given.is_right(report, loans, meetings)
-  require not has_near_miss(loans, meetings, given.today)
-
-  claim has_alike_loans(report, loans)
-
-  spec coming = report.meetings.map(plan => plan.meeting)
-  prove every meeting in coming { meetings.has(meeting) and meeting.record_date >= given.today }
-}
