@@ -29,17 +29,17 @@ pub proof fn other_days_are_ignored(
 
 // Sending a recall sooner, or having a later record date, never makes it late.
 pub proof fn more_time_is_harmless(
-  calendar: Calendar,
+  given: Terms,
+  entry: BookLoan,
   day: Int,
-  lead: Int,
-  record_day: Int,
+  meeting: Meeting,
   sooner: Int,
-  later: Int,
+  later: Meeting,
 ) {
-  require calendar.settles_in_time(day, lead, record_day)
-  require sooner <= day, later >= record_day, lead >= 0
+  require given.is_in_time(entry, day, meeting)
+  require sooner <= day, later.record_date >= meeting.record_date
 
-  claim calendar.settles_in_time(sooner, lead, later)
+  claim given.is_in_time(entry, sooner, later)
 }
 
 // A right report has a plan for each coming meeting, and for no other.

@@ -140,12 +140,11 @@ pub proof fn loan_on_its_way_arrives(given: Terms, standing: Standing, meeting: 
   require given.is_right_standing(standing, meeting)
 
   spec (entry, yesterday) = (standing.loan, time.epoch_day(given.today) - 1)
-  spec lead = given.notice_days[entry.loan.borrower] + entry.loan.settlement_days
 
   claim (standing.answer is :on_its_way)
     == (entry.recalled_on is some(sent)
       and given.is_in_time(entry, time.epoch_day(sent), meeting)
-      and not given.calendar.settles_in_time(time.epoch_day(sent), lead, yesterday))
+      and not given.settles_by(entry, time.epoch_day(sent), yesterday))
 }
 
 // A loan whose recall has had all of its business days before today never passes for on its way,
@@ -157,13 +156,12 @@ pub proof fn late_return_is_chased(
   meetings: [Meeting],
   entry: BookLoan,
   sent: Date,
-  notice: Size,
+  lead: Int,
 ) {
   spec (sent_day, today) = (time.epoch_day(sent), time.epoch_day(given.today))
-  spec lead = notice + entry.loan.settlement_days
 
   require given.is_right(report, loans, meetings), loans.has(entry)
-  require entry.recalled_on == sent, given.notice_days.get(entry.loan.borrower) == notice
+  require entry.recalled_on == sent, given.lead(entry) == lead
   require given.calendar.business_days(sent_day, today) > lead
 
   claim every plan in report.meetings {
@@ -244,12 +242,9 @@ pub proof fn listed_recall_loses_no_vote(
       }
     }
   } by {
-    spec lead = given.notice_days[entry.loan.borrower] + entry.loan.settlement_days
-    spec (first_day, record_day) =
-      (time.epoch_day(first.record_date), time.epoch_day(meeting.record_date))
-    lemmas.more_time_is_harmless(given.calendar, other, lead, record_day, today, record_day)
+    lemmas.more_time_is_harmless(given, entry, other, meeting, today, meeting)
     prove given.can_make(entry, meeting)
-    lemmas.more_time_is_harmless(given.calendar, day, lead, first_day, day, record_day)
+    lemmas.more_time_is_harmless(given, entry, day, first, day, meeting)
   }
 }
 
@@ -273,9 +268,7 @@ pub proof fn send_day_loses_no_vote(
   }
 
   if given.is_in_time(recall.loan, deadline, meeting) {
-    spec lead = given.notice_days[recall.loan.loan.borrower] + recall.loan.loan.settlement_days
-    spec record_day = time.epoch_day(meeting.record_date)
-    lemmas.more_time_is_harmless(given.calendar, deadline, lead, record_day, day, record_day)
+    lemmas.more_time_is_harmless(given, recall.loan, deadline, meeting, day, meeting)
   }
 }
 

@@ -96,20 +96,26 @@ pub spec fn urgent_loans(plan: MeetingPlan) -> List<Standing> {
   plan.loans.filter(standing => standing.answer is :due_today | :too_late | :overdue)
 }
 
-pub spec fn Terms.is_right_standing(self, standing: Standing, meeting: Meeting) -> Bool {
-  entry = standing.loan
-  notice = @notice_days.get(entry.loan.borrower) else return false
-  lead = notice + entry.loan.settlement_days
-  (today, record_day) = (time.epoch_day(@today), time.epoch_day(meeting.record_date))
-  standing.meeting_id == meeting.id
-    and standing.answer.is_right(@calendar, lead, entry.recalled_on, today, record_day)
+// The business days that a recall of this loan takes, or none if its borrower has no notice period.
+pub spec fn Terms.lead(self, entry: BookLoan) -> Int? {
+  notice = try @notice_days.get(entry.loan.borrower)
+  notice + entry.loan.settlement_days
 }
 
-// Whether a recall of this loan that's sent on `day` settles by the meeting's record date.
+pub spec fn Terms.is_right_standing(self, standing: Standing, meeting: Meeting) -> Bool {
+  lead = @lead(standing.loan) else return false
+  (today, record_day) = (time.epoch_day(@today), time.epoch_day(meeting.record_date))
+  standing.meeting_id == meeting.id
+    and standing.answer.is_right(@calendar, lead, standing.loan.recalled_on, today, record_day)
+}
+
+// Whether a recall of this loan that's sent on `day` settles by `last_day`.
+pub spec fn Terms.settles_by(self, entry: BookLoan, day: Int, last_day: Int) -> Bool {
+  @lead(entry) is some(lead) and @calendar.settles_in_time(day, lead, last_day)
+}
+
 pub spec fn Terms.is_in_time(self, entry: BookLoan, day: Int, meeting: Meeting) -> Bool {
-  notice = @notice_days.get(entry.loan.borrower) else return false
-  lead = notice + entry.loan.settlement_days
-  @calendar.settles_in_time(day, lead, time.epoch_day(meeting.record_date))
+  @settles_by(entry, day, time.epoch_day(meeting.record_date))
 }
 
 // The loan hasn't been recalled, and there's still time to for this meeting of its own.
