@@ -25,7 +25,7 @@ pub fn plan(
   today: Date,
   margin: u64?,
 ) -> BookReport fails DatesNotCovered | NoNoticePeriod {
-  spec given = Terms { calendar: Calendar(holidays), notice_days, today }
+  spec given = Terms { calendar: Calendar(holidays), notice_days, today, margin }
   claim terminates
   claim fails
     == (not terms.is_covered(holidays, loans, meetings, today)
@@ -38,9 +38,7 @@ pub fn plan(
   }
 
   claim if succeeds {
-    any Planner.report returned plain {
-      terms.has_no_send_days(plain) and given.adds_send_days(result, plain, margin)
-    }
+    any Planner.report returned plain { terms.differ_only_in_send_days(result, plain) }
   }
 
   agenda = Agenda(meetings, today)
@@ -54,9 +52,9 @@ pub fn plan(
   var report = planner.report(agenda, loans)
   if margin is some(count) {
     spec plain = report
-    proof lemmas.recalls_are_due_on_open_days(given, plain, loans, meetings)
+    proof lemmas.recalls_are_due_on_open_days(planner.terms(), plain, loans, meetings)
     add_send_days(edit report.to_send, count, planner.timetable, today)
-    proof lemmas.send_days_keep_it_right(given, report, plain, count, loans, meetings)
+    proof lemmas.send_days_keep_it_right(given, report, plain, loans, meetings)
   }
 
   report

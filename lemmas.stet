@@ -60,7 +60,7 @@ pub proof fn coming_meetings_are_planned(
   claim every meeting in coming { meetings.has(meeting) and meeting.record_date >= given.today }
 }
 
-// A right report's recalls are each due on a business day from today on.
+// A right report's recalls are each due on a business day, from today to some record date.
 pub proof fn recalls_are_due_on_open_days(
   given: Terms,
   report: BookReport,
@@ -72,6 +72,7 @@ pub proof fn recalls_are_due_on_open_days(
   claim every recall in report.to_send {
     given.day_of(recall) >= time.epoch_day(given.today)
       and given.calendar.is_business_day(given.day_of(recall))
+      and any meeting in meetings { given.day_of(recall) <= time.epoch_day(meeting.record_date) }
   } by {
     spec coming = report.meetings.map(plan => plan.meeting)
     due_day_is_the_last(given, recall, coming.filter(each => given.can_make(recall.loan, each))[0])
@@ -80,7 +81,7 @@ pub proof fn recalls_are_due_on_open_days(
 
 // At a meeting that a loan can make, its answer gives the last day to recall it.
 pub proof fn due_day_is_the_last(given: Terms, recall: Standing, meeting: Meeting) {
-  require given.is_right_standing(recall, meeting), given.can_make(recall.loan, meeting)
+  require given.has_right_answer(recall, meeting), given.can_make(recall.loan, meeting)
 
   spec day = given.day_of(recall)
 
@@ -90,16 +91,17 @@ pub proof fn due_day_is_the_last(given: Terms, recall: Standing, meeting: Meetin
   claim not given.is_in_time(recall.loan, day + 1, meeting)
 }
 
-// Send days leave a right report right.
+// The right send days turn a report that's right with no margin into one that's right with it.
 pub proof fn send_days_keep_it_right(
   given: Terms,
   report: BookReport,
   plain: BookReport,
-  margin: u64,
   loans: [BookLoan],
   meetings: [Meeting],
 ) {
-  require given.is_right(plain, loans, meetings), given.adds_send_days(report, plain, margin)
+  require Terms { ..given, margin: none }.is_right(plain, loans, meetings)
+  require terms.differ_only_in_send_days(report, plain)
+  require every recall in report.to_send { given.has_right_send_day(recall) }
 
   claim given.is_right(report, loans, meetings)
 

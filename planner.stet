@@ -15,8 +15,9 @@ import ./terms { Terms }
 // What every answer depends on, besides its loan and its meeting.
 pub data Planner { timetable: Timetable, notice_days: Map<Text, Size>, today: Date }
 
+// A planner is never given the margin, so that can't change any answer.
 pub spec fn Planner.terms(self) -> Terms {
-  Terms { calendar: @timetable.calendar, notice_days: @notice_days, today: @today }
+  Terms { calendar: @timetable.calendar, notice_days: @notice_days, today: @today, margin: none }
 }
 
 // The loan's borrower has a notice period, and the timetable has every day that its answer needs.
@@ -39,7 +40,6 @@ pub spec fn Planner.can_answer_all(self, coming: [Meeting], loans: [BookLoan]) -
 pub fn Planner.report(self, agenda: Agenda, loans: [BookLoan]) -> BookReport {
   proved require agenda.today == @today and @can_answer_all(agenda.coming, loans)
   claim @terms().is_right(result, loans, agenda.meetings)
-  claim terms.has_no_send_days(result)
 
   passed = agenda.passed()
   if agenda.coming.is_empty() {
@@ -58,9 +58,6 @@ pub fn Planner.report(self, agenda: Agenda, loans: [BookLoan]) -> BookReport {
 
 fn urgent_of(plans: [MeetingPlan]) -> List<Standing> {
   claim result == plans.flat_map(each => terms.urgent_loans(each))
-  claim every standing in result {
-    any each in plans { each.loans.has(standing) }
-  }
 
   plans.flat_map(
     each => each.loans.filter(standing => standing.answer is :too_late | :due_today | :overdue)
@@ -71,9 +68,6 @@ fn Planner.plan_meetings(self, coming: [Meeting], loans: [BookLoan]) -> List<Mee
   proved require @can_answer_all(coming, loans)
   claim result.map(each => each.meeting) == coming
   claim every each in result { @terms().is_right_plan(each, loans) }
-  claim every each in result {
-    every standing in each.loans { standing.send_day is none }
-  }
 
   loans_of = loans.group_by(entry => entry.loan.security)
   prove every meeting in coming {
@@ -88,7 +82,6 @@ fn Planner.plan_meeting(self, meeting: Meeting, loans: [BookLoan]) -> MeetingPla
   proved require every entry in loans { @can_answer(entry, meeting) }
   claim result.meeting == meeting and result.loans.map(standing => standing.loan) == loans
   claim every standing in result.loans { @terms().is_right_standing(standing, meeting) }
-  claim every standing in result.loans { standing.send_day is none }
   claim terms.has_right_totals(result)
 
   var standings = List<Standing>()
@@ -111,16 +104,13 @@ fn Planner.plan_meeting(self, meeting: Meeting, loans: [BookLoan]) -> MeetingPla
 fn Planner.recalls_to_send(self, coming: [Meeting], loans: [BookLoan]) -> List<Standing> {
   proved require @can_answer_all(coming, loans)
   claim @terms().are_right_recalls(result, loans, coming)
-  claim every recall in result { recall.send_day is none }
 
   meetings_of = coming.group_by(meeting => meeting.security)
   var recalls = List<Standing>()
   for at, entry in loans {
     invariant recalls.map(recall => recall.loan)
       == loans[..at].filter(each => @terms().can_make_any(each, coming))
-    invariant every recall in recalls {
-      @terms().is_right_recall(recall, coming) and recall.send_day is none
-    }
+    invariant every recall in recalls { @terms().is_right_recall(recall, coming) }
 
     meetings = meetings_of.get(entry.loan.security) else []
     prove meetings == coming.filter(meeting => meeting.security == entry.loan.security)
@@ -140,7 +130,7 @@ fn Planner.first_recall(self, entry: BookLoan, meetings: [Meeting]) -> Standing?
 
   claim (result is not none) == @terms().can_make_any(entry, meetings)
   claim if result is some(recall) {
-    recall.loan == entry and @terms().is_right_recall(recall, meetings) and recall.send_day is none
+    recall.loan == entry and @terms().is_right_recall(recall, meetings)
   }
 
   for at, meeting in meetings {
@@ -156,7 +146,6 @@ fn Planner.first_recall(self, entry: BookLoan, meetings: [Meeting]) -> Standing?
 fn Planner.standing(self, entry: BookLoan, meeting: Meeting) -> Standing {
   proved require @can_answer(entry, meeting)
   claim result.loan == entry and @terms().is_right_standing(result, meeting)
-  claim result.send_day is none
   claim (result.answer is :due_today | :due_on(_))
     == (entry.recalled_on is none and @terms().is_in_time(entry, time.epoch_day(@today), meeting))
 

@@ -137,7 +137,7 @@ pub proof fn totals_add_up(
 
 // A loan is only on its way if a recall was sent that settles between today and the record date.
 pub proof fn loan_on_its_way_arrives(given: Terms, standing: Standing, meeting: Meeting) {
-  require given.is_right_standing(standing, meeting)
+  require given.has_right_answer(standing, meeting)
 
   spec (entry, yesterday) = (standing.loan, time.epoch_day(given.today) - 1)
 
@@ -253,11 +253,10 @@ pub proof fn listed_recall_loses_no_vote(
 pub proof fn send_day_loses_no_vote(
   given: Terms,
   recall: Standing,
-  margin: u64,
   send_day: SendDay,
   meeting: Meeting,
 ) {
-  require given.has_right_send_day(recall, margin), recall.send_day == send_day
+  require given.has_right_send_day(recall), recall.send_day == send_day
 
   spec today = time.epoch_day(given.today)
   spec (day, deadline) = (send_day.day(today), given.day_of(recall))

@@ -110,7 +110,7 @@ export fn plan_book(
     any input.read_holidays returned holidays {
       any input.read_meetings returned meetings {
         terms.is_covered(holidays, loans_read(), meetings, today)
-          and Terms { calendar: Calendar(holidays), notice_days, today }.is_right(
+          and Terms { calendar: Calendar(holidays), notice_days, today, margin }.is_right(
             result,
             loans_read(),
             meetings,
@@ -124,14 +124,7 @@ export fn plan_book(
 
   // A margin adds the send days to a report that was planned without it, and changes nothing else.
   claim if succeeds {
-    any input.read_holidays returned holidays {
-      any Planner.report returned plain {
-        terms.has_no_send_days(plain)
-          and Terms { calendar: Calendar(holidays), notice_days, today }.adds_send_days(
-            result, plain, margin,
-          )
-      }
-    }
+    any Planner.report returned plain { terms.differ_only_in_send_days(result, plain) }
   }
 
   // The files that are read are those that were given, and every loan file is, in order.

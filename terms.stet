@@ -9,7 +9,7 @@ import ./meeting { Meeting }
 import ./report { BookReport, MeetingPlan, Standing }
 
 // What a report is judged by, besides its loans and meetings.
-pub spec data Terms { calendar: Calendar, notice_days: Map<Text, Size>, today: Date }
+pub spec data Terms { calendar: Calendar, notice_days: Map<Text, Size>, today: Date, margin: u64? }
 
 pub spec fn Terms.is_right(
   self,
@@ -102,7 +102,12 @@ pub spec fn Terms.lead(self, entry: BookLoan) -> Int? {
   notice + entry.loan.settlement_days
 }
 
+// A loan's entry under a meeting, which never has a send day.
 pub spec fn Terms.is_right_standing(self, standing: Standing, meeting: Meeting) -> Bool {
+  @has_right_answer(standing, meeting) and standing.send_day is none
+}
+
+pub spec fn Terms.has_right_answer(self, standing: Standing, meeting: Meeting) -> Bool {
   lead = @lead(standing.loan) else return false
   (today, record_day) = (time.epoch_day(@today), time.epoch_day(meeting.record_date))
   standing.meeting_id == meeting.id
@@ -144,44 +149,30 @@ pub spec fn Terms.are_right_recalls(
     and recalls.sorted((a, b) => @day_of(a) < @day_of(b))
 }
 
-// It's the loan's answer at the first meeting that it can still make.
+// It's the loan's answer at the first meeting that it can still make, and the day to send it.
 pub spec fn Terms.is_right_recall(self, recall: Standing, coming: [Meeting]) -> Bool {
   meeting = coming.filter(each => @can_make(recall.loan, each)).first() else return false
-  @is_right_standing(recall, meeting)
+  @has_right_answer(recall, meeting) and @has_right_send_day(recall)
 }
 
 pub spec fn Terms.day_of(self, recall: Standing) -> Int {
   time.epoch_day(if recall.answer is :due_on(date) { date } else { @today })
 }
 
-// No entry in any of the report's lists has a send day.
-pub spec fn has_no_send_days(report: BookReport) -> Bool {
-  (every plan in report.meetings {
-    every each in plan.loans { each.send_day is none }
-  })
-    and (every each in report.urgent { each.send_day is none })
-    and every each in report.to_send { each.send_day is none }
+// A recall to send has a send day exactly if there's a margin.
+pub spec fn Terms.has_right_send_day(self, recall: Standing) -> Bool {
+  margin = @margin else return recall.send_day is none
+  send_day = recall.send_day else return false
+  send_day.is_right(@calendar, margin, time.epoch_day(@today), @day_of(recall))
 }
 
-// `report` is the `plain` one, except that with a margin each recall to send has its send day.
-pub spec fn Terms.adds_send_days(
-  self,
-  report: BookReport,
-  plain: BookReport,
-  margin: u64?,
-) -> Bool {
-  days = margin else return report == plain
+// The reports are the same, apart from the send days of their recalls to send.
+pub spec fn differ_only_in_send_days(report: BookReport, plain: BookReport) -> Bool {
   report == BookReport { ..plain, to_send: report.to_send }
     and report.to_send.size == plain.to_send.size
     and every i, recall in report.to_send {
       recall == Standing { ..plain.to_send[i], send_day: recall.send_day }
-        and @has_right_send_day(recall, days)
     }
-}
-
-pub spec fn Terms.has_right_send_day(self, recall: Standing, margin: Int) -> Bool {
-  send_day = recall.send_day else return false
-  send_day.is_right(@calendar, margin, time.epoch_day(@today), @day_of(recall))
 }
 
 // The calendar covers every day that an answer rests on: those up to each coming record date, from
