@@ -30,36 +30,23 @@ Malformed is Shown {
 // Each reader returns all that its file holds, and refuses only a file that has something wrong.
 pub fn read_holidays(file: Str) -> List<Date> fails Unreadable | Malformed {
   claim if succeeds {
-    any io.read_text(path, _) returned text {
-      path == system.any_path(file) and contents.has_holidays(text, result)
-    }
+    was_read(file) and contents.has_holidays(text_read(), result)
   }
 
   claim if fails {
-    is_unreadable(file) or any io.read_text(path, _) returned text {
-      path == system.any_path(file) and not contents.is_good_calendar(text)
-    }
+    is_at_fault(file, is_good: contents.is_good_calendar(text_read()))
   }
 
-  text = read_text(file)
-  parse_holidays(text) catch e { fail Malformed { file, line: e.line, reason: e.reason } }
+  parse_file(file, parse_holidays)
 }
 
 pub fn read_loans(file: Str) -> List<Loan> fails Unreadable | Malformed {
-  claim if succeeds {
-    any io.read_text(path, _) returned text {
-      path == system.any_path(file) and contents.has_loans(text, result)
-    }
-  }
-
+  claim if succeeds { was_read(file) and contents.has_loans(text_read(), result) }
   claim if fails {
-    is_unreadable(file) or any io.read_text(path, _) returned text {
-      path == system.any_path(file) and not contents.is_good_loan_file(text)
-    }
+    is_at_fault(file, is_good: contents.is_good_loan_file(text_read()))
   }
 
-  text = read_text(file)
-  parse_loans(text) catch e { fail Malformed { file, line: e.line, reason: e.reason } }
+  parse_file(file, parse_loans)
 }
 
 // Reads a loan file for the whole book, where each loan needs a security and may have been
@@ -67,9 +54,7 @@ pub fn read_loans(file: Str) -> List<Loan> fails Unreadable | Malformed {
 pub fn read_book_loans(file: Str, today: Date, spellings: Spellings) -> List<BookLoan>
     fails Unreadable | Malformed {
   claim if succeeds {
-    any io.read_text(path, _) returned text {
-      path == system.any_path(file) and contents.has_book_loans(text, result, today)
-    }
+    was_read(file) and contents.has_book_loans(text_read(), result, today)
   }
 
   claim if succeeds {
@@ -77,43 +62,47 @@ pub fn read_book_loans(file: Str, today: Date, spellings: Spellings) -> List<Boo
   }
 
   claim if fails {
-    is_unreadable(file) or any io.read_text(path, _) returned text {
-      path == system.any_path(file) and not contents.is_good_book_file(text, today, spellings)
-    }
+    is_at_fault(file, is_good: contents.is_good_book_file(text_read(), today, spellings))
   }
 
-  text = read_text(file)
-  parse_book_loans(text, today, spellings) catch e {
-    fail Malformed { file, line: e.line, reason: e.reason }
-  }
+  parse_file(file, text => parse_book_loans(text, today, spellings))
 }
 
 pub fn read_meetings(file: Str) -> List<Meeting> fails Unreadable | Malformed {
   claim if succeeds {
-    any io.read_text(path, _) returned text {
-      path == system.any_path(file) and contents.has_meetings(text, result)
-    }
+    was_read(file) and contents.has_meetings(text_read(), result)
   }
 
   claim if fails {
-    is_unreadable(file) or any io.read_text(path, _) returned text {
-      path == system.any_path(file) and not contents.is_good_meetings_file(text)
-    }
+    is_at_fault(file, is_good: contents.is_good_meetings_file(text_read()))
   }
 
-  text = read_text(file)
-  parse_meetings(text) catch e { fail Malformed { file, line: e.line, reason: e.reason } }
+  parse_file(file, parse_meetings)
 }
 
-// A read failed, and not for a limit of our own on the file's size.
-spec fn is_unreadable(file: Str) -> Bool {
-  any io.read_text(path, max_bytes) failed _ {
+// What a reader's one read returned.
+spec fn text_read() -> [u8] { io.read_text.calls.first()?.result else "" }
+
+// That read was of this file, and succeeded.
+spec fn was_read(file: Str) -> Bool {
+  any io.read_text(path, _) returned text { path == system.any_path(file) and text == text_read() }
+}
+
+// The file's text isn't good. Or its read failed, and not for a limit of our own on its size.
+spec fn is_at_fault(file: Str, is_good: Bool) -> Bool {
+  (was_read(file) and not is_good) or any io.read_text(path, max_bytes) failed _ {
     path == system.any_path(file) and max_bytes == system.no_limit
   }
 }
 
-fn read_text(file: Str) -> Text fails Unreadable {
-  io.read_text(system.any_path(file)) catch e { fail Unreadable { file, reason: e.reason.name } }
+// Reads the file and parses its text, and names the file in either one's error.
+fn parse_file<Row: Owned>(file: Str, parse: fn(Str) -> List<Row> fails BadLine) -> List<Row>
+    fails Unreadable | Malformed {
+  text = io.read_text(system.any_path(file)) catch e {
+    fail Unreadable { file, reason: e.reason.name }
+  }
+
+  parse(text) catch e { fail Malformed { file, line: e.line, reason: e.reason } }
 }
 
 fn parse_holidays(text: Str) -> List<Date> fails BadLine {
