@@ -2,7 +2,6 @@
 
 must only panic explicitly
 
-import csv
 import io
 import system
 import time { Date }
@@ -114,9 +113,7 @@ fn parse_holidays(text: Str) -> List<Date> fails BadLine {
   date = rows.column("date")
   spec (header, records) = (contents.header(text), contents.records(text))
   while rows.next() {
-    invariant rows.headings() == header
-    invariant holidays.size <= records.size and rows.remaining() == records[holidays.size..]
-    invariant rows.is_csv() == contents.is_csv(csv.without_bom(text, true))
+    invariant rows.has_passed(text, holidays.size)
 
     // Each record that has been passed gave the holiday at its position.
     invariant every i, holiday in holidays {
@@ -139,8 +136,7 @@ fn parse_loans(text: Str) -> List<Loan> fails BadLine {
 
   spec (header, records) = (contents.header(text), contents.records(text))
   while rows.next() {
-    invariant loans.size <= records.size and rows.remaining() == records[loans.size..]
-    invariant rows.is_csv() == contents.is_csv(csv.without_bom(text, true))
+    invariant rows.has_passed(text, loans.size)
 
     // Each record that has been passed gave the loan at its position.
     invariant every i, loan in loans { contents.is_loan(header, records[i], loan) }
@@ -166,10 +162,7 @@ fn parse_book_loans(text: Str, today: Date, spellings: Spellings) -> List<BookLo
 
   spec (header, records) = (contents.header(text), contents.records(text))
   while rows.next() {
-    invariant loans.size <= records.size and rows.remaining() == records[loans.size..]
-    invariant rows.is_csv() == contents.is_csv(csv.without_bom(text, true))
-    invariant rows.headings() == header
-    invariant every i in 0..loans.size { records[i].size == header.size }
+    invariant rows.has_passed(text, loans.size)
 
     // Each record that has been passed gave the loan at its position.
     invariant every i, entry in loans { contents.is_book_loan(header, records[i], entry, today) }
@@ -275,10 +268,7 @@ fn parse_meetings(text: Str) -> List<Meeting> fails BadLine {
 
   spec (header, records) = (contents.header(text), contents.records(text))
   while rows.next() {
-    invariant rows.headings() == header
-    invariant meetings.size <= records.size and rows.remaining() == records[meetings.size..]
-    invariant rows.is_csv() == contents.is_csv(csv.without_bom(text, true))
-    invariant every i in 0..meetings.size { records[i].size == header.size }
+    invariant rows.has_passed(text, meetings.size)
 
     // Each record that has been passed gave the meeting at its position, with an id of its own.
     invariant every i, meeting in meetings { contents.is_meeting(header, records[i], meeting) }

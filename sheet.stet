@@ -40,6 +40,17 @@ pub spec fn Sheet.remaining(self) -> List<List<List<u8>>> {
 // Whether the text that's still to come is CSV.
 pub spec fn Sheet.is_csv(self) -> Bool { can_finish(@reader) }
 
+// The sheet was opened on `text`, and has passed its first `count` records without finding a fault.
+// Every loop over a sheet's rows has this as its invariant.
+pub spec fn Sheet.has_passed(self, text: Str, count: Int) -> Bool {
+  (header, records) = (contents.header(text), contents.records(text))
+  @headings() == header
+    and 0 <= count <= records.size
+    and @remaining() == records[count..]
+    and (every i in 0..count { records[i].size == header.size })
+    and @is_csv() == contents.is_csv(csv.without_bom(text, true))
+}
+
 spec fn as_bytes(row: [Text]) -> List<List<u8>> { row.map(cell => cell.bytes) }
 
 // Where a column is in a sheet. The name is kept for messages.
@@ -88,9 +99,9 @@ pub fn Sheet.column(self, name: Str) -> Column fails BadLine {
   claim succeeds == contents.has_column(@headings(), name)
   claim if succeeds { result.name == name and result.is_in(@headings()) }
 
-  index = @header.find_where(heading => heading.trim().equals_no_case_ascii(name))
+  index = @header.find_where(heading => is_named(heading, name))
     else fail BadLine { line: @header_line, reason: "the header has no column {name}" }
-  if @header[index + 1..].any(heading => heading.trim().equals_no_case_ascii(name)) {
+  if @header[index + 1..].any(heading => is_named(heading, name)) {
     fail BadLine { line: @header_line, reason: "the header has more than one column {name}" }
   }
 
@@ -117,12 +128,18 @@ pub fn Sheet.optional_column(self, name: Str) -> Column? fails BadLine {
     fail BadLine { line: @header_line, reason }
   }
 
-  if not @header.any(heading => heading.trim().equals_no_case_ascii(name)) { return none }
+  if not @header.any(heading => is_named(heading, name)) { return none }
   @column(name)
 }
 
+fn is_named(heading: Str, name: Str) -> Bool {
+  claim result == contents.is_named(heading, name)
+
+  heading.trim().equals_no_case_ascii(name)
+}
+
 fn misspells(heading: Str, name: Str) -> Bool {
-  letters(heading) == letters(name) and not heading.trim().equals_no_case_ascii(name)
+  letters(heading) == letters(name) and not is_named(heading, name)
 }
 
 fn letters(text: Str) -> List<u8> {
