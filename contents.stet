@@ -145,16 +145,16 @@ pub spec fn has_loan_columns(header: [List<u8>]) -> Bool {
 
 // The text is CSV to its end, its header hides no other line, and each record is as wide as that.
 spec fn is_sheet(text: [u8]) -> Bool {
-  is_csv(csv.without_bom(text, true))
-    and is_plain_header(header(text))
+  is_one_line_csv(csv.without_bom(text, true))
+    and hides_no_line(header(text))
     and every record in records(text) { record.size == header(text).size }
 }
 
-pub spec fn is_plain_header(header: [List<u8>]) -> Bool {
-  every heading in header { is_plain_heading(heading) }
+pub spec fn hides_no_line(header: [List<u8>]) -> Bool {
+  every heading in header { has_no_line_end(heading) }
 }
 
-pub spec fn is_plain_heading(heading: [u8]) -> Bool {
+pub spec fn has_no_line_end(heading: [u8]) -> Bool {
   every n in utf8_chars(heading) { not may_end_a_line(n) }
 }
 
@@ -164,7 +164,7 @@ spec fn may_end_a_line(n: Int) -> Bool {
 }
 
 // The text is the CSV that we accept, in which each row is one line, even if it's blank.
-pub spec fn is_csv(text: [u8]) -> Bool {
+pub spec fn is_one_line_csv(text: [u8]) -> Bool {
   csv.is_table(text, ',', system.no_limit)
     and every row in csv.table_of(text, ',') { is_one_line(row) }
 }

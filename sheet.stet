@@ -15,10 +15,10 @@ pub data BadLine { line: Int, reason: Text }
 
 // The header is the first row that isn't blank.
 pub type Sheet { reader: csv.Reader, header: List<Text>, header_line: Int }
-  claim is_plain(@reader)
+  claim has_our_settings(@reader)
 
 // The reader splits at commas, skips empty lines, and takes rows of any width.
-spec fn is_plain(reader: csv.Reader) -> Bool {
+spec fn has_our_settings(reader: csv.Reader) -> Bool {
   reader.separator_byte() == ','
     and not reader.is_exact()
     and reader.names.size == 0
@@ -26,7 +26,7 @@ spec fn is_plain(reader: csv.Reader) -> Bool {
 }
 
 spec fn can_finish(reader: csv.Reader) -> Bool {
-  not reader.has_failed() and contents.is_csv(reader.remaining())
+  not reader.has_failed() and contents.is_one_line_csv(reader.remaining())
 }
 
 // Claims see a sheet as bytes: its header, its current row, and the records still to come.
@@ -37,8 +37,8 @@ pub spec fn Sheet.remaining(self) -> List<List<List<u8>>> {
   contents.filled_rows(@reader.remaining())
 }
 
-// Whether the text that's still to come is CSV.
-pub spec fn Sheet.is_csv(self) -> Bool { can_finish(@reader) }
+// Whether the text that's still to come is CSV, with each row on one line.
+pub spec fn Sheet.can_finish(self) -> Bool { can_finish(@reader) }
 
 // The sheet was opened on `text`, and has passed its first `count` records without finding a fault.
 // Every loop over a sheet's rows has this as its invariant.
@@ -48,7 +48,7 @@ pub spec fn Sheet.has_passed(self, text: Str, count: Int) -> Bool {
     and 0 <= count <= records.size
     and @remaining() == records[count..]
     and (every i in 0..count { records[i].size == header.size })
-    and @is_csv() == contents.is_csv(csv.without_bom(text, true))
+    and @can_finish() == contents.is_one_line_csv(csv.without_bom(text, true))
 }
 
 spec fn as_bytes(row: [Text]) -> List<List<u8>> { row.map(cell => cell.bytes) }
@@ -69,9 +69,9 @@ const line_breaks = ascii_set("\r\n")
 const line_break_reason = "a cell has a line break, perhaps from a stray quote"
 
 pub fn Sheet.open(text: Str) -> Sheet fails BadLine {
-  claim (succeeds and result.is_csv())
-    == (contents.is_csv(csv.without_bom(text, true))
-      and contents.is_plain_header(contents.header(text)))
+  claim (succeeds and result.can_finish())
+    == (contents.is_one_line_csv(csv.without_bom(text, true))
+      and contents.hides_no_line(contents.header(text)))
   claim if succeeds {
     result.headings() == contents.header(text) and result.remaining() == contents.records(text)
   }
@@ -80,7 +80,7 @@ pub fn Sheet.open(text: Str) -> Sheet fails BadLine {
   if not next_filled_row(edit reader) { return Sheet { reader, header: [], header_line: 1 } }
 
   // A file whose lines end in such a character would pass for a header with no rows.
-  if not reader.row.all(heading => is_plain_heading(heading)) {
+  if not reader.row.all(heading => has_no_line_end(heading)) {
     reason = "a heading has a control character or an unusual line end"
     fail BadLine { line: reader.line, reason }
   }
@@ -88,8 +88,8 @@ pub fn Sheet.open(text: Str) -> Sheet fails BadLine {
   Sheet { header: reader.row, header_line: reader.line, reader }
 }
 
-fn is_plain_heading(heading: Str) -> Bool {
-  claim result == contents.is_plain_heading(heading)
+fn has_no_line_end(heading: Str) -> Bool {
+  claim result == contents.has_no_line_end(heading)
 
   heading.chars.all(char => Int(char) is not 0..=8 | 10..=0x1f | 0x7f..=0x9f | 0x2028 | 0x2029)
 }
@@ -151,8 +151,11 @@ fn letters(text: Str) -> List<u8> {
 // Moves to the next row that isn't blank, or returns false if there's none.
 pub fn Sheet.next(edit self) -> Bool fails BadLine {
   claim @headings() == (old self).headings()
-  claim if succeeds { @is_csv() == (old self).is_csv() and (result or @is_csv()) }
-  claim if fails and (old self).is_csv() {
+  claim if succeeds {
+    @can_finish() == (old self).can_finish() and (result or @can_finish())
+  }
+
+  claim if fails and (old self).can_finish() {
     (old self).remaining().first() is some(record) and record.size != @headings().size
   }
 
@@ -175,9 +178,9 @@ pub fn Sheet.next(edit self) -> Bool fails BadLine {
 }
 
 fn next_filled_row(edit reader: csv.Reader) -> Bool fails BadLine {
-  proved require is_plain(reader)
+  proved require has_our_settings(reader)
   spec rows = contents.filled_rows(old reader.remaining())
-  claim is_plain(reader)
+  claim has_our_settings(reader)
   claim can_finish(old reader) == (succeeds and can_finish(reader))
   claim if succeeds {
     if result {
@@ -188,7 +191,7 @@ fn next_filled_row(edit reader: csv.Reader) -> Bool fails BadLine {
   }
 
   loop {
-    invariant is_plain(reader) and contents.filled_rows(reader.remaining()) == rows
+    invariant has_our_settings(reader) and contents.filled_rows(reader.remaining()) == rows
     invariant can_finish(reader) == can_finish(old reader)
 
     spec unread = reader.remaining()
