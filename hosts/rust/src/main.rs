@@ -52,10 +52,16 @@ fn read_margin(text: &str) -> Option<u64> {
 }
 
 fn read_options(args: &[String]) -> Result<Options, Box<dyn Error>> {
-    let has_meetings = args.get(1).is_some_and(|arg| arg == "--meetings");
-    let (today, votes, holiday_file, rest) = match (has_meetings, args) {
-        (true, [today, _, file, holiday_file, rest @ ..]) => (today, file, holiday_file, rest),
-        (false, [today, date, holiday_file, rest @ ..]) => (today, date, holiday_file, rest),
+    // A bad record date is held in `votes`, so that the other arguments' mistakes come first.
+    let (today, votes, holiday_file, rest) = match args {
+        [today, flag, file, holiday_file, rest @ ..] if flag == "--meetings" => {
+            let votes = Ok(Votes::MeetingsFile(file.clone()));
+            (today, votes, holiday_file, rest)
+        }
+        [today, date, holiday_file, rest @ ..] if date != "--meetings" => {
+            let votes = read_date(date).map(Votes::RecordDate);
+            (today, votes, holiday_file, rest)
+        }
         _ => return Err(USAGE.into()),
     };
 
@@ -82,7 +88,7 @@ fn read_options(args: &[String]) -> Result<Options, Box<dyn Error>> {
             return Err(format!("{borrower} has two notice periods").into());
         }
     }
-    if margin.is_some() && !has_meetings {
+    if margin.is_some() && !matches!(votes, Ok(Votes::MeetingsFile(_))) {
         return Err("--margin needs --meetings in place of the record date".into());
     }
     if loan_files.is_empty() {
@@ -91,11 +97,7 @@ fn read_options(args: &[String]) -> Result<Options, Box<dyn Error>> {
 
     Ok(Options {
         today: read_date(today)?,
-        votes: if has_meetings {
-            Votes::MeetingsFile(votes.clone())
-        } else {
-            Votes::RecordDate(read_date(votes)?)
-        },
+        votes: votes?,
         holiday_file: holiday_file.clone(),
         notice_days,
         margin,

@@ -239,6 +239,27 @@ fn a_mistake_prints_a_message_and_no_report() {
 }
 
 #[test]
+fn a_bad_date_is_reported_after_the_other_arguments_mistakes() {
+    for (args, message) in [
+        (
+            "now soon holidays.csv --margin 1 --notice Ash",
+            "--notice takes BORROWER=DAYS, such as Ash=2",
+        ),
+        (
+            "now soon holidays.csv --margin 1",
+            "--margin needs --meetings in place of the record date",
+        ),
+        ("now soon holidays.csv", USAGE),
+        (
+            "now soon holidays.csv book.csv",
+            "now isn't a date, such as 2027-01-20",
+        ),
+    ] {
+        assert_fails(portfolio(args), message);
+    }
+}
+
+#[test]
 fn a_report_that_cannot_be_written_is_an_error() {
     for votes in ["2027-01-20", "--meetings meetings.csv"] {
         let args = format!("2027-01-13 {votes} holidays.csv --notice Elm=3 loans-west.csv");
