@@ -79,7 +79,7 @@ pub fn find(
     return if is_in_time { :on_its_way } else { :too_late }
   }
 
-  match timetable.deadline(lead, record_date, today) {
+  match timetable.deadline(lead, record_date.day_number(), today.day_number()) {
     :too_late => :too_late
     :due_today => :due_today
     :due_on(date) => :due_on(date)

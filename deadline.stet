@@ -86,13 +86,13 @@ pub fn Timetable.new(take calendar: Calendar, first: Date, last: Date) -> Timeta
 }
 
 // The deadline of a recall that takes `lead` business days.
-pub fn Timetable.deadline(self, lead: u64, record_date: Date, today: Date) -> Deadline {
-  proved require @first <= today and record_date <= @last
-  claim result.is_right(@calendar, lead, time.epoch_day(today), time.epoch_day(record_date))
+pub fn Timetable.deadline(self, lead: u64, record_day: DayNumber, today: DayNumber) -> Deadline {
+  proved require time.epoch_day(@first) <= today and record_day <= time.epoch_day(@last)
+  claim result.is_right(@calendar, lead, today, record_day)
 
-  day = @last_day(lead, record_date.day_number()) else return :too_late
-  if day < today.day_number() { return :too_late }
-  if day == today.day_number() { :due_today } else { :due_on(Date.from_day_number(day)) }
+  day = @last_day(lead, record_day) else return :too_late
+  if day < today { return :too_late }
+  if day == today { :due_today } else { :due_on(Date.from_day_number(day)) }
 }
 
 // Whether a recall that was sent on that date, and takes `lead` business days, settles by `day`.
@@ -127,8 +127,7 @@ fn Timetable.last_day(self, lead: u64, record_day: Int) -> DayNumber? {
     }
   }
 
-  days_after = @countdown.partition_point(day => day > record_day)
-  left = @countdown[days_after..]
+  left = @countdown_from(record_day)
   spec first = time.epoch_day(@first)
   prove every day: Int {
     if day >= first {
@@ -139,6 +138,16 @@ fn Timetable.last_day(self, lead: u64, record_day: Int) -> DayNumber? {
   }
 
   left.get(try Int.of(lead))
+}
+
+fn Timetable.countdown_from(self, record_day: Int) -> [DayNumber] {
+  proved require record_day <= time.epoch_day(@last)
+  claim is_countdown(result, @calendar, time.epoch_day(@first), record_day)
+
+  // With only one record date it's always the whole list, so that call needs no search for each
+  // loan.
+  if @countdown.first() is some(latest) and latest <= record_day { return @countdown }
+  @countdown[@countdown.partition_point(day => day > record_day)..]
 }
 
 // Item n of a countdown is the last day to send a recall that takes n business days.

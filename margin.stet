@@ -51,7 +51,7 @@ pub fn send_day(timetable: Timetable, deadline: Date, margin: u64, today: Date) 
   claim result.is_right(timetable.calendar, margin, time.epoch_day(today), time.epoch_day(deadline))
 
   // A margin is counted back from a deadline just as a lead is from a record date.
-  day = match timetable.deadline(margin, deadline, today) {
+  day = match timetable.deadline(margin, deadline.day_number(), today.day_number()) {
     :due_on(date) => date
     :due_today => today
     :too_late => timetable.next_business_day(today) else never

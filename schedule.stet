@@ -45,12 +45,13 @@ pub fn plan(
   }
 
   timetable = Timetable(calendar, today, record_date)
+  (record_day, today_number) = (record_date.day_number(), today.day_number())
   var recalls = List<Recall>()
   for loan in loans {
     notice = notice_days.get(loan.borrower)
       else fail NoNoticePeriod { borrower: loan.borrower, loan_id: loan.id }
     lead = u64(notice + loan.settlement_days)
-    recalls.push(Recall { loan, deadline: timetable.deadline(lead, record_date, today) })
+    recalls.push(Recall { loan, deadline: timetable.deadline(lead, record_day, today_number) })
   }
 
   urgent = recalls.filter(recall => recall.deadline is not :due_on(_))
