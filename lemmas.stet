@@ -40,6 +40,26 @@ pub proof fn more_time_is_harmless(
   require sooner <= day, later.record_date >= meeting.record_date
 
   claim given.is_in_time(entry, sooner, later)
+
+  if given.lead(entry) is some(lead) {
+    spec (from, to) = (time.epoch_day(meeting.record_date), time.epoch_day(later.record_date))
+    more_days_are_harmless(given.calendar, day, lead, from, sooner, to)
+  }
+}
+
+// The same for any days, which the prover can show by induction.
+proof fn more_days_are_harmless(
+  calendar: Calendar,
+  day: Int,
+  lead: Int,
+  record_day: Int,
+  sooner: Int,
+  later: Int,
+) {
+  require calendar.settles_in_time(day, lead, record_day)
+  require sooner <= day, later >= record_day, lead >= 0
+
+  claim calendar.settles_in_time(sooner, lead, later)
 }
 
 // A right report has a plan for each coming meeting, and for no other.
@@ -99,17 +119,27 @@ pub proof fn send_days_keep_it_right(
   loans: [BookLoan],
   meetings: [Meeting],
 ) {
-  require Terms { ..given, margin: none }.is_right(plain, loans, meetings)
-  require terms.differ_only_in_send_days(report, plain)
+  spec without = Terms { ..given, margin: none }
+
+  require without.is_right(plain, loans, meetings), terms.differ_only_in_send_days(report, plain)
   require every recall in report.to_send { given.has_right_send_day(recall) }
 
   claim given.is_right(report, loans, meetings)
 
   spec coming = plain.meetings.map(plan => plan.meeting)
   prove report.to_send.map(recall => recall.loan) == plain.to_send.map(recall => recall.loan)
-  prove every i, recall in report.to_send {
-    given.is_right_recall(recall, coming) and given.day_of(recall) == given.day_of(plain.to_send[i])
+  prove every entry in loans {
+    given.can_make_any(entry, coming) == without.can_make_any(entry, coming)
   }
+
+  prove loans.filter(entry => given.can_make_any(entry, coming))
+    == loans.filter(entry => without.can_make_any(entry, coming))
+  prove every i, recall in report.to_send {
+    given.is_right_recall(recall, coming)
+      and given.day_of(recall) == without.day_of(plain.to_send[i])
+  }
+
+  prove given.are_right_recalls(report.to_send, loans, coming)
 }
 
 // If no loan is a near miss of a coming meeting, a right report has each under all that are like
