@@ -31,12 +31,15 @@ pub fn plan(
     == (not terms.is_covered(holidays, loans, meetings, today)
       or loans.any(entry => not notice_days.has(entry.loan.borrower)))
   claim if succeeds { given.is_right(result, loans, meetings) }
+
+  // No loan misses a meeting for the case of a letter, or for a blank.
   claim if succeeds and not terms.has_near_miss(loans, meetings, today) {
     terms.has_alike_loans(result, loans)
   } by {
     lemmas.alike_loans_are_planned(given, result, loans, meetings)
   }
 
+  // A margin only adds send days to the report that was planned without it.
   claim if succeeds {
     any Planner.report returned plain { terms.differ_only_in_send_days(result, plain) }
   }
@@ -79,6 +82,7 @@ fn add_send_days(edit recalls: List<Standing>, margin: u64, timetable: Timetable
       and timetable.calendar.is_business_day(time.epoch_day(recall.day(today)))
   }
 
+  claim terminates
   claim recalls.size == (old recalls).size
   claim every i, recall in recalls {
     recall == Standing { ..(old recalls)[i], send_day: recall.send_day }

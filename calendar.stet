@@ -32,8 +32,8 @@ pub spec fn Calendar.business_days(self, from: Int, to: Int) -> Int {
   range_list(from, to).count(day => @is_business_day(day))
 }
 
-// The code's own test for a business day.
-pub fn Calendar.is_open(self, day: DayNumber) -> Bool {
+// The code's own test for a business day. It's inline, since a timetable may ask it of millions.
+pub inline fn Calendar.is_open(self, day: DayNumber) -> Bool {
   claim result == @is_business_day(day)
 
   Date.from_day_number(day).weekday() <= 5 and not @holidays.has(day)

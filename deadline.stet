@@ -24,7 +24,7 @@ Deadline is Shown {
   }
 }
 
-// Whether `deadline` is the right answer for a recall that takes `lead` business days.
+// Whether this is the right answer for a recall that takes `lead` business days.
 pub spec fn Deadline.is_right(
   self,
   calendar: Calendar,
@@ -140,12 +140,12 @@ fn Timetable.last_day(self, lead: u64, record_day: Int) -> DayNumber? {
   left.get(try Int.of(lead))
 }
 
+// The business days from `record_day` back to `first`.
 fn Timetable.countdown_from(self, record_day: Int) -> [DayNumber] {
   proved require record_day <= time.epoch_day(@last)
   claim is_countdown(result, @calendar, time.epoch_day(@first), record_day)
 
-  // With only one record date it's always the whole list, so that call needs no search for each
-  // loan.
+  // This spares the call for one record date a search for each loan.
   if @countdown.first() is some(latest) and latest <= record_day { return @countdown }
   @countdown[@countdown.partition_point(day => day > record_day)..]
 }

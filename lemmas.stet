@@ -1,5 +1,5 @@
-// Steps that other proofs use. None of them is a promise to the fund, and those are in proved.stet.
-// Nothing here is built.
+// Steps for the proofs in book.stet, planner.stet and proved.stet. None of them is a promise to the
+// fund, and nothing here is built.
 
 import time
 import ./calendar { Calendar }

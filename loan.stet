@@ -1,4 +1,4 @@
-// A loan, as the fund's files give it.
+// A loan as each call sees it, and the error for one whose borrower has no notice period.
 
 must only panic explicitly
 

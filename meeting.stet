@@ -1,4 +1,4 @@
-// A shareholder meeting, as the fund's files give it.
+// A shareholder meeting, and whether it's still to come.
 
 must only panic explicitly
 
