@@ -56,6 +56,8 @@ pub fn Agenda.days_needed(self, loans: [BookLoan]) -> DateRange? {
   var first = @today
   for at, entry in loans {
     invariant first <= @today
+
+    // No recall that counts so far was sent before `first`, which is today or one of their days.
     invariant every each in loans[..at] {
       if terms.has_meeting(each, @meetings, @today) and each.recalled_on is some(sent) {
         first <= sent
